@@ -1,0 +1,112 @@
+import ./sampling/spans { Liar, Span, span }
+
+fn estimator_of(spans: [Span], capacity: Capacity, seed: Int) -> Estimator<Int> {
+  var union = Estimator<Int>.new(capacity, seed)
+  for each in spans { union.add(each) }
+  union
+}
+
+fn Estimator.elements(self) -> List<Element> { @held.map(each => each.element) }
+
+test "a union that just fits is held in full, however often it's covered" (seed: Int) {
+  var union = estimator_of([span(0, 6), span(4, 6), span(0, 10), span(3, 0), span(0, 10)], 10, seed)
+  expect union.halvings == 0
+  expect union.elements().sorted() == [0, 1, 2, 3, 4, 5, 6, 7, 8, 9]
+
+  union.add(span(10, 1))
+  expect union.halvings > 0 and union.sample_size() <= 10
+}
+
+type Few = Int where 0 <= it <= 24
+
+test "the sample agrees with a list of the whole union" (
+  stream: List<(Few, Few)>,
+  room: Few,
+  seed: Int,
+) {
+  var union = Estimator<Int>.new(room + 1, seed), listed = Set<Int>()
+  for (start, count) in stream {
+    union.add(span(start, count))
+    for element in start..start + count { listed.add(element) }
+
+    held = Set.of(union.elements())
+    expect held.size == union.sample_size() and held.size <= room + 1
+    expect listed.has_all(held)
+    if listed.size <= room + 1 {
+      expect held == listed and union.halvings == 0
+    } else {
+      expect union.halvings > 0
+    }
+  }
+}
+
+test "a refused set changes nothing, and the stream can go on" (seed: Int) {
+  var union = estimator_of([span(0, 10)], 30, seed)
+  before = union.elements()
+  liar = Liar { sized: span(0, 1000), tested: span(5, 10), drawn: span(5, 10) }
+  expect union.add(liar) fails :too_few_elements
+  expect union.elements() == before and union.halvings == 0
+
+  union.add(span(5, 10))
+  expect union.sample_size() == 15
+}
+
+test "the same seed gives the same sample, and another gives another" {
+  spans = [span(0, 1_000_000), span(500_000, 1_000_000)]
+  expect estimator_of(spans, 20, 1).elements() == estimator_of(spans, 20, 1).elements()
+  expect estimator_of(spans, 20, 1).elements() != estimator_of(spans, 20, 2).elements()
+}
+
+// The method as the spec words it, which visits every element and tosses real coins.
+type PlainSample { held: List<Int> = [], halvings: Int = 0 }
+
+fn PlainSample.add(edit self, set: Span, capacity: Int, edit rng: Rng) {
+  elements = List.filled_by(set.count, i => set.start + i)
+  @held.retain(element => not elements.has(element))
+  for element in elements {
+    if rng.below(1 << @halvings) == 0 { @held.push(element) }
+  }
+
+  while @held.size > capacity {
+    @halvings += 1
+    @held.retain(_ => rng.below(2) == 0)
+  }
+}
+
+// Two counts of equally likely events differ by about the square root of their sum.
+fn expect_alike<K: Key>(ours: Map<K, Int>, plain: Map<K, Int>) {
+  for key, count in ours { expect is_alike(count, plain.get(key) else 0) }
+  for key, count in plain { expect is_alike(count, ours.get(key) else 0) }
+}
+
+fn is_alike(a: Int, b: Int) -> Bool { F64(a).is_near(F64(b), 4.5 * F64(a + b).sqrt()) }
+
+// The numbers 0 to 39, of which some are covered once and others five times.
+const uneven: List<Span> = [
+  span(0, 4),
+  span(2, 25),
+  span(20, 20),
+  span(18, 5),
+  span(20, 2),
+  span(21, 9),
+]
+
+test "rates, sample sizes and held elements come up as often as with real coins" {
+  capacity = each(1, 6, 30)
+  var rng = random.new(-1)
+  var our_shapes = Map<(Int, Int), Int>(), plain_shapes = Map<(Int, Int), Int>()
+  var our_elements = Map<Int, Int>(), plain_elements = Map<Int, Int>()
+  for seed in 0..4000 {
+    union = estimator_of(uneven, capacity, seed)
+    our_shapes.increment((union.halvings, union.sample_size()))
+    for element in union.elements() { our_elements.increment(element) }
+
+    var plain = PlainSample {}
+    for each in uneven { plain.add(each, capacity, edit rng) }
+    plain_shapes.increment((plain.halvings, plain.held.size))
+    for element in plain.held { plain_elements.increment(element) }
+  }
+
+  expect_alike(our_shapes, plain_shapes)
+  expect_alike(our_elements, plain_elements)
+}
