@@ -6,12 +6,16 @@
 
 pub module
 
+import big { Nat }
 import random { Rng }
 import ./sampling/depths { Depth, deepest }
+import ./sampling/estimates
 import ./sampling/sets { draw_distinct }
 
 pub trait ImplicitSet = sets.ImplicitSet
 pub type BadSet = sets.BadSet
+pub type Confidence = estimates.Confidence
+pub type Estimate = estimates.Estimate
 
 // The most elements that a sample may hold.
 pub type Capacity = Size where it >= 1
@@ -23,16 +27,29 @@ pub type Estimator<Element: Key + Copy + Owned> {
   pub readonly halvings: Size,  // The sampling rate is 2^-halvings.
   held: List<Held<Element>>,
   rng: Rng,
+
+  // The union is no smaller than its largest set, and no larger than all of them together.
+  largest_size: Nat,
+  total_size: Nat,
 }
   claim @held.size <= @capacity
   claim @held.all_distinct(each => each.element)
   claim every each in @held { each.depth >= @halvings }
+  claim @total_size.value() >= max(@largest_size.value(), @held.size)
+  claim if @halvings > 0 { @total_size.value() > @capacity }
 
 // The same seed and the same sets always give the same answers.
 pub fn Estimator.new(capacity: Capacity, seed: Int) -> Estimator<Element> {
   claim result.capacity == capacity and result.halvings == 0 and result.held.is_empty()
 
-  Estimator { capacity, halvings: 0, held: [], rng: random.new(seed) }
+  Estimator {
+    capacity,
+    halvings: 0,
+    held: [],
+    rng: random.new(seed),
+    largest_size: Nat.zero(),
+    total_size: Nat.zero(),
+  }
 }
 
 // Adds a set to the union. The set is only read during this call.
@@ -41,7 +58,7 @@ pub fn Estimator.add<Element: Key + Copy + Owned, S: ImplicitSet of Element>(edi
   spec outside = (old @held).filter(each => not set.has(each.element))
 
   claim @capacity == old @capacity and @halvings >= old @halvings
-  claim if fails { identical(@held, old @held) and @halvings == old @halvings }
+  claim if fails { identical(self, Estimator { ..old self, rng: @rng }) }
   claim every each in @held { set.has(each.element) or (old @held).has(each) }
 
   // The rate only drops if there are known to be more elements than the sample can hold.
@@ -53,18 +70,22 @@ pub fn Estimator.add<Element: Key + Copy + Owned, S: ImplicitSet of Element>(edi
   }
 
   // Only this can fail, so it comes before any change to the sample.
-  fresh = draw_fresh(set, @halvings, @capacity, edit @rng)
+  size = set.size()
+  fresh = draw_fresh(set, size, @halvings, @capacity, edit @rng)
 
   // Without this, an element would get another chance of being held for each set that covers it.
   @held.retain(each => not set.has(each.element))
   @held.append(fresh)
   @halvings = thin(edit @held, @halvings, @capacity)
+  @total_size = @total_size.add(size)
+  if size.compare(@largest_size) > 0 { @largest_size = size }
 }
 
 // Samples a set at the current rate. It stops at one more than the capacity, which is sure to
 // overflow. Thinning then drops the last of those, so it would have dropped any shallower ones too.
 fn draw_fresh<S: ImplicitSet>(
   set: S,
+  size: Nat,
   halvings: Size,
   capacity: Capacity,
   edit rng: Rng,
@@ -74,10 +95,9 @@ fn draw_fresh<S: ImplicitSet>(
     every each in result { set.has(each.element) and each.depth >= halvings }
   }
 
-  claim if succeeds { result.size <= set.size().value() }
-  claim if succeeds and halvings == 0 { result.size == min(set.size().value(), capacity + 1) }
+  claim if succeeds { result.size <= size.value() }
+  claim if succeeds and halvings == 0 { result.size == min(size.value(), capacity + 1) }
 
-  size = set.size()
   depths = deepest(size, halvings, capacity + 1, edit rng)
   elements = draw_distinct(set, size, depths.size, edit rng).into_list()
   List.filled_by(depths.size, at => Held { element: elements[at], depth: depths[at] })
@@ -121,6 +141,20 @@ proof fn thinning_twice<Element: Owned>(held: [Held<Element>], first: Int, secon
     held.filter(each => each.depth >= first).filter(each => each.depth >= second),
     held.filter(each => each.depth >= second),
   )
+}
+
+// Estimates the size of the union of the sets so far.
+pub fn Estimator.estimate(self, confidence: Confidence = 0.95) -> Estimate {
+  claim result.low.value() <= result.size.value() <= result.high.value()
+  claim if result.is_exact { result.low.value() == result.high.value() }
+  claim if @halvings == 0 { result.is_exact and result.size.value() == @held.size }
+
+  if @halvings == 0 { return estimates.exactly(Nat.from_u64(u64(@held.size))) }
+
+  // The sample has overflowed, so the union is larger than its capacity.
+  overflow = Nat.from_u64(u64(@capacity + 1))
+  at_least = if @largest_size.compare(overflow) > 0 { @largest_size } else { overflow }
+  estimates.from_sample(@held.size, @halvings, @capacity, confidence).within(at_least, @total_size)
 }
 
 // Returns the number of elements in the sample.

@@ -34,6 +34,7 @@ test "the sample agrees with a list of the whole union" (
     expect listed.has_all(held)
     if listed.size <= room + 1 {
       expect held == listed and union.halvings == 0
+      expect union.estimate() == estimates.exactly(Nat.from_u64(u64(listed.size)))
     } else {
       expect union.halvings > 0
     }
@@ -46,6 +47,7 @@ test "a refused set changes nothing, and the stream can go on" (seed: Int) {
   liar = Liar { sized: span(0, 1000), tested: span(5, 10), drawn: span(5, 10) }
   expect union.add(liar) fails :too_few_elements
   expect union.elements() == before and union.halvings == 0
+  expect union.estimate() == estimates.exactly(Nat.from_u64(10))
 
   union.add(span(5, 10))
   expect union.sample_size() == 15
@@ -109,4 +111,44 @@ test "rates, sample sizes and held elements come up as often as with real coins"
 
   expect_alike(our_shapes, plain_shapes)
   expect_alike(our_elements, plain_elements)
+}
+
+fn small(n: Nat) -> Int { Int(n.to_u64() else panic("the test's sizes are small")) }
+
+test "an empty stream has the exact size 0" {
+  expect estimator_of([], 1, 0).estimate() == estimates.exactly(Nat.zero())
+}
+
+test "one set's size is exact even if it doesn't fit" (seed: Int) {
+  union = estimator_of([span(0, 0), span(0, 123_456_789)], 5, seed)
+  expect union.estimate() == estimates.exactly(Nat.from_u64(123_456_789))
+}
+
+test "estimates are centered on the truth, and their ranges hold it without being loose" {
+  // Ten sets of 4 units, each 1 unit after the last, cover 13 units.
+  unit = each(20, 1000, 1_000_000_000_000)
+  spans = List.filled_by(10, i => span(i * unit, 4 * unit))
+  truth = 13 * unit
+  var misses = 0, total = 0
+  for seed in 0..200 {
+    estimate = estimator_of(spans, 200, seed).estimate()
+    if not small(estimate.low) <= truth <= small(estimate.high) { misses += 1 }
+    expect not estimate.is_exact and small(estimate.high) - small(estimate.low) < truth
+    total += small(estimate.size)
+  }
+
+  expect misses <= 10
+  expect (F64(total) / 200.0).is_near(F64(truth), 0.03 * F64(truth))
+}
+
+test "a range holds even where a long stream keeps the sample about to overflow" {
+  // At the rate 1/16, the sample has 16 elements on average.
+  spans = List.filled_by(100, i => span(i % 4 * 64, 64))
+  var misses = 0
+  for seed in 0..200 {
+    estimate = estimator_of(spans, 16, seed).estimate()
+    if not small(estimate.low) <= 256 <= small(estimate.high) { misses += 1 }
+  }
+
+  expect misses <= 10
 }

@@ -1,0 +1,56 @@
+fn nat(n: u64) -> Nat { Nat.from_u64(n) }
+
+fn rough(low: u64, size: u64, high: u64) -> Estimate {
+  Estimate { size: nat(size), low: nat(low), high: nat(high), is_exact: false }
+}
+
+test "a range matches one that was worked out by hand" {
+  expect from_sample(3000, 10, 4096, 0.95) == rough(2_876_743, 3_072_000, 3_278_114)
+}
+
+test "an empty sample doesn't claim that the union is empty" {
+  expect from_sample(0, 10, 1, 0.95) == rough(0, 0, 8974)
+}
+
+test "more confidence gives a wider range, up to the very ends of the scale" {
+  levels = [F64.smallest_normal(), 0.5, 0.95, 0.999, 1.0.nextafter(0.0)]
+  at = each(1..5)
+  narrow = from_sample(500, 2000, 1000, levels[at - 1])
+  wide = from_sample(500, 2000, 1000, levels[at])
+  expect wide.low.compare(narrow.low) < 0 and wide.high.compare(narrow.high) > 0
+}
+
+test "certain limits cut the range, and may move the estimate" {
+  expect rough(80, 100, 120).within(nat(0), nat(999)) == rough(80, 100, 120)
+  expect rough(80, 100, 120).within(nat(90), nat(110)) == rough(90, 100, 110)
+  expect rough(80, 100, 120).within(nat(105), nat(999)) == rough(105, 105, 120)
+  expect rough(80, 100, 120).within(nat(0), nat(70)) == rough(70, 70, 70)
+  expect rough(80, 100, 120).within(nat(97), nat(97)) == exactly(nat(97))
+}
+
+// Returns the probability that a count with this mean fits and gets a range that misses. It uses
+// Poisson's law, which is what the count follows in a huge union.
+fn chance_of_missing(mean: F64, capacity: Size, confidence: Confidence) -> F64 {
+  truth = nat(u64(mean.ldexp(30).to_int() else panic("the mean is small")))
+  var chance = 0.0
+  for count in 0..=capacity {
+    estimate = from_sample(count, 30, capacity, confidence)
+    if truth.compare(estimate.low) < 0 or truth.compare(estimate.high) > 0 {
+      chance += (F64(count) * mean.ln() - mean - F64(count + 1).ln_gamma()).exp()
+    }
+  }
+
+  chance
+}
+
+test "the misses at all rates together are as rare as was promised" {
+  capacity = each(1, 7, 100)
+  confidence = each(0.5, 0.95, 0.9999)
+  mean = each(1.0, 1.2, 1.4, 1.7)
+  var chance = 0.0
+  for doublings in -25..15 {
+    chance += chance_of_missing(mean.ldexp(doublings), capacity, confidence)
+  }
+
+  expect 0.0 < chance <= 1.0 - confidence
+}
