@@ -157,5 +157,21 @@ pub fn Estimator.estimate(self, confidence: Confidence = 0.95) -> Estimate {
   estimates.from_sample(@held.size, @halvings, @capacity, confidence).within(at_least, @total_size)
 }
 
+// Returns `count` different elements of the union, or the whole sample if it has fewer. Each
+// element of the union is as likely as any other. Asking doesn't affect later estimates.
+pub fn Estimator.examples(self, count: Size) -> List<Element> {
+  claim result.size == min(count, @held.size) and result.all_distinct(element => element)
+  claim every element in result {
+    any each in @held { each.element == element }
+  }
+
+  // The sample is in the order of the stream, so its first few would favor the oldest sets.
+  var seeds = copy @rng
+  var rng = random.new(seeds.next()), elements = @held.map(each => each.element)
+  rng.shuffle(edit elements)
+  elements.truncate(count)
+  elements
+}
+
 // Returns the number of elements in the sample.
 pub fn Estimator.sample_size(self) -> Size { @held.size }

@@ -152,3 +152,21 @@ test "a range holds even where a long stream keeps the sample about to overflow"
 
   expect misses <= 10
 }
+
+test "examples are different held elements, as many as there are" (seed: Int, count: Few) {
+  union = estimator_of([span(0, 100), span(50, 100)], 20, seed)
+  examples = union.examples(count)
+  expect examples.size == min(count, union.sample_size()) and Set.of(examples).size == examples.size
+  expect examples.all(element => union.elements().has(element))
+}
+
+test "an example is as likely to come from any part of the union" {
+  capacity = each(20, 40)
+  var tally = List.filled(40, 0)
+  for seed in 0..4000 {
+    for element in estimator_of(uneven, capacity, seed).examples(1) { tally[element] += 1 }
+  }
+
+  // Each is expected 100 times, with a standard deviation of 10.
+  expect tally.all(count => 55 <= count <= 145)
+}
