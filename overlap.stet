@@ -11,11 +11,16 @@ import random { Rng }
 import ./sampling/depths { Depth, deepest }
 import ./sampling/estimates
 import ./sampling/sets { draw_distinct }
+import ./shapes/boxes
 
 pub trait ImplicitSet = sets.ImplicitSet
 pub type BadSet = sets.BadSet
 pub type Confidence = estimates.Confidence
 pub type Estimate = estimates.Estimate
+
+pub type GridBox = boxes.GridBox
+pub type Point = boxes.Point
+pub type ReversedSide = boxes.ReversedSide
 
 // The most elements that a sample may hold.
 pub type Capacity = Size where it >= 1

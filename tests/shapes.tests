@@ -1,0 +1,37 @@
+// Unions of the built-in shapes, through the names that a user sees.
+
+import big { Nat }
+import overlap { Estimate, Estimator, GridBox, Point }
+
+fn holds(estimate: Estimate, truth: Nat) -> Bool {
+  estimate.low.compare(truth) <= 0 and truth.compare(estimate.high) <= 0
+}
+
+type Small = Int where 0 <= it <= 7
+data Rectangle { x: Small, y: Small, width: Small, height: Small }
+
+test "small boxes cover as many points as painting them does" (stream: List<Rectangle>, seed: Int) {
+  var union = Estimator<Point>.new(14 * 14, seed), painted = Set<Point>()
+  for Rectangle { x, y, width, height } in stream {
+    if width == 0 or height == 0 { continue }
+    union.add(GridBox([(x, x + width - 1), (y, y + height - 1)]))
+    for column in x..x + width {
+      for row in y..y + height { painted.put([column, row]) }
+    }
+  }
+
+  expect union.estimate().is_exact and union.estimate().size == Nat.from_u64(u64(painted.size))
+  expect Set.of(union.examples(1000)) == painted
+}
+
+test "slabs of a 20-dimensional cube cover all but one corner" {
+  // Each slab is the lowest eighth of one axis. The corner has 7/8 of each.
+  var union = Estimator<Point>.new(1000, each(0..3))
+  for slab in 0..20 {
+    union.add(GridBox(List.filled_by(20, axis => (1, if axis == slab { 1000 } else { 8000 }))))
+  }
+
+  truth = Nat.from_u64(8000).pow(20).checked_sub(Nat.from_u64(7000).pow(20)) else panic("it's less")
+  expect holds(union.estimate(), truth)
+  expect union.examples(1000).all(point => point.any(coordinate => coordinate <= 1000))
+}
