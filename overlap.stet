@@ -12,6 +12,7 @@ import ./sampling/depths { Depth, deepest }
 import ./sampling/estimates
 import ./sampling/sets { draw_distinct }
 import ./shapes/boxes
+import ./shapes/patterns
 
 pub trait ImplicitSet = sets.ImplicitSet
 pub type BadSet = sets.BadSet
@@ -21,6 +22,10 @@ pub type Estimate = estimates.Estimate
 pub type GridBox = boxes.GridBox
 pub type Point = boxes.Point
 pub type ReversedSide = boxes.ReversedSide
+
+pub type Pattern = patterns.Pattern
+pub type Bits = patterns.Bits
+pub type BadPattern = patterns.BadPattern
 
 // The most elements that a sample may hold.
 pub type Capacity = Size where it >= 1

@@ -1,7 +1,7 @@
 // Unions of the built-in shapes, through the names that a user sees.
 
 import big { Nat }
-import overlap { Estimate, Estimator, GridBox, Point }
+import overlap { Bits, Estimate, Estimator, GridBox, Pattern, Point }
 
 fn holds(estimate: Estimate, truth: Nat) -> Bool {
   estimate.low.compare(truth) <= 0 and truth.compare(estimate.high) <= 0
@@ -34,4 +34,34 @@ test "slabs of a 20-dimensional cube cover all but one corner" {
   truth = Nat.from_u64(8000).pow(20).checked_sub(Nat.from_u64(7000).pow(20)) else panic("it's less")
   expect holds(union.estimate(), truth)
   expect union.examples(1000).all(point => point.any(coordinate => coordinate <= 1000))
+}
+
+test "short patterns cover as many strings as trying them all does" (
+  stream: List<[Bool?; 6]>,
+  seed: Int,
+) {
+  var union = Estimator<Bits>.new(64, seed)
+  for wanted in stream { union.add(Pattern(wanted)) }
+
+  var covered = Set<Bits>()
+  for number in 0..64 {
+    bits = List.filled_by(6, at => (number >> at) % 2 == 1)
+    for wanted in stream {
+      if [0, 1, 2, 3, 4, 5].all(at => wanted[at] != some(not bits[at])) { covered.put(Bits(bits)) }
+    }
+  }
+
+  expect union.estimate().is_exact and union.estimate().size == Nat.from_u64(u64(covered.size))
+  expect Set.of(union.examples(64)) == covered
+}
+
+test "a union can be larger than any float" {
+  // Each pattern wants 11 in a pair of its own, so 3 of each pair's 4 values escape.
+  var union = Estimator<Bits>.new(1000, each(0..3))
+  for pair in 0..5 {
+    union.add(Pattern.parse("??".repeat(pair) + "11" + "??".repeat(999 - pair)))
+  }
+
+  expect holds(union.estimate(), Nat.from_u64(1024 - 243).shl(1990))
+  expect union.sample_size() > 400
 }
