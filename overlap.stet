@@ -70,6 +70,10 @@ pub fn Estimator.add<Element: Key + Copy + Owned, S: ImplicitSet of Element>(edi
   claim @capacity == old @capacity and @halvings >= old @halvings
   claim if fails { identical(self, Estimator { ..old self, rng: @rng }) }
   claim every each in @held { set.has(each.element) or (old @held).has(each) }
+  claim if succeeds {
+    @total_size.value() == old @total_size.value() + set.size().value()
+      and @largest_size.value() == max(old @largest_size.value(), set.size().value())
+  }
 
   // The rate only drops if there are known to be more elements than the sample can hold.
   claim if @halvings > old @halvings { outside.size + set.size().value() > @capacity }
@@ -78,6 +82,9 @@ pub fn Estimator.add<Element: Key + Copy + Owned, S: ImplicitSet of Element>(edi
   claim if succeeds and @halvings == 0 {
     outside.is_prefix_of(@held) and @held.size == outside.size + set.size().value()
   }
+
+  // The same count, in the words that proved.stet uses.
+  claim outside.size == (old self).sample().filter(element => not set.has(element)).size
 
   // Only this can fail, so it comes before any change to the sample.
   size = set.size()
@@ -185,3 +192,12 @@ pub fn Estimator.examples(self, count: Size) -> List<Element> {
 
 // Returns the number of elements in the sample.
 pub fn Estimator.sample_size(self) -> Size { @held.size }
+
+// Returns the elements in the sample, for the claims in proved.stet.
+internal spec fn Estimator.sample(self) -> [Element] { @held.map(each => each.element) }
+
+// Whether a union of this size is inside the limits that the estimator takes to be certain.
+internal spec fn Estimator.allows(self, size: Int) -> Bool {
+  @largest_size.value() <= size <= @total_size.value()
+    and if @halvings == 0 { size == @held.size } else { size > @capacity }
+}

@@ -1,12 +1,12 @@
-// This file is only here for its proofs. Generic code is proved for the types that it's used with,
-// so this uses the estimator with a type that can stand for any set, honest or not.
+// This file is only here for its proofs, which are about whole streams. Generic code is proved for
+// the types that it's used with, so these use one that can stand for any set, honest or not.
 
 import big { Nat }
 import random { Rng }
-import ./overlap { Estimator, ImplicitSet }
+import ./overlap { Capacity, Confidence, Estimate, Estimator, ImplicitSet }
 
 // Nothing ties the three fields to each other.
-pub data AnySet { stated_size: Nat, members: Set<Int>, draws: List<Int> } where draws.size > 0
+pub data AnySet { stated_size: Nat, members: List<Int>, draws: List<Int> } where draws.size > 0
 
 AnySet is ImplicitSet {
   fn size(self) -> Nat { @stated_size }
@@ -14,4 +14,87 @@ AnySet is ImplicitSet {
   fn draw(self, edit rng: Rng) -> Int { @draws[rng.below(@draws.size)] }
 }
 
-pub fn add_any_set(edit union: Estimator<Int>, set: AnySet) { union.add(set) }
+// Whatever the sets answer, each example is in one of them, and none is given twice.
+pub fn examples_of(sets: [AnySet], capacity: Capacity, seed: Int, count: Size) -> List<Int> {
+  claim result.size <= capacity and result.all_distinct(element => element)
+  claim every element in result { is_covered(element, sets) }
+
+  var union = Estimator<Int>.new(capacity, seed)
+  for set in sets {
+    invariant union.capacity == capacity
+    invariant every element in union.sample() { is_covered(element, sets) }
+
+    union.add(set) catch _ { continue }
+  }
+
+  union.examples(count)
+}
+
+// If the sets state their true sizes, a union that fits is counted exactly, at the full rate. And
+// no estimate is called exact unless it's right.
+pub fn estimate_of(
+  sets: [AnySet],
+  capacity: Capacity,
+  seed: Int,
+  confidence: Confidence,
+) -> (Estimate, Size) {
+  proved require every set in sets { states_true_size(set) }
+  spec truth = union_of(sets).size
+  claim if succeeds { (result.1 == 0) == (truth <= capacity) }
+  claim if succeeds and truth <= capacity { result.0.is_exact }
+  claim if succeeds and result.0.is_exact { result.0.size.value() == truth }
+
+  var union = Estimator<Int>.new(capacity, seed)
+  for at, set in sets {
+    invariant union.capacity == capacity and describes(union, union_of(sets[..at]))
+
+    add_to(edit union, set, proof_only(union_of(sets[..at])))
+  }
+
+  (union.estimate(confidence), union.halvings)
+}
+
+fn add_to(edit union: Estimator<Int>, set: AnySet, before: ProofOnly<List<Int>>) {
+  proved require states_true_size(set),
+    before.all_distinct(element => element),
+    describes(union, before)
+  claim union.capacity == old union.capacity
+  claim if succeeds { describes(union, with_set(before, set)) }
+
+  spec sample = union.sample()
+  spec sample_outside = sample.filter(element => not set.members.has(element))
+  spec all_outside = before.filter(element => not set.members.has(element))
+  proof pigeonhole(sample, element => element, before)
+  proof pigeonhole(sample_outside, element => element, all_outside)
+  prove if union.halvings == 0 { all_outside.size <= sample_outside.size } by {
+    pigeonhole(all_outside, element => element, sample_outside)
+  }
+
+  proof pigeonhole(before, element => element, with_set(before, set))
+  union.add(set)
+}
+
+spec fn describes(union: Estimator<Int>, all: [Int]) -> Bool {
+  union.allows(all.size) and every element in union.sample() { all.has(element) }
+}
+
+spec fn states_true_size(set: AnySet) -> Bool {
+  set.members.all_distinct(element => element) and set.stated_size.value() == set.members.size
+}
+
+spec fn is_covered(element: Int, sets: [AnySet]) -> Bool {
+  any set in sets { set.members.has(element) }
+}
+
+// Lists the union. The claims show that this is what the word means.
+spec fn union_of(sets: [AnySet]) -> [Int] {
+  claim every element: Int { result.has(element) == is_covered(element, sets) }
+  claim if sets.all(set => states_true_size(set)) { result.all_distinct(element => element) }
+
+  last = sets.last() else return []
+  with_set(union_of(sets[..sets.size - 1]), last)
+}
+
+spec fn with_set(all: [Int], set: AnySet) -> [Int] {
+  all.filter(element => not set.members.has(element)) + set.members
+}
