@@ -9,6 +9,34 @@ pub type Confidence = F64 where 0.0 < it < 1.0
 // If `is_exact` is true, then it's certain, and all three numbers are the same.
 pub data Estimate { size: Nat, low: Nat, high: Nat, is_exact: Bool }
 
+// An exact size is shown in full, and others to three digits, as in "about 3.07e6 (2.87e6 to
+// 3.28e6)".
+Estimate is Shown {
+  fn text(self) -> Text {
+    if @is_exact { return "exactly {@size}" }
+    "about {shortened(@size, :nearest)} ({shortened(@low, :down)} to {shortened(@high, :up)})"
+  }
+}
+
+// A range's ends are rounded outward, so that it's never shown as narrower than it is.
+type Rounding = down | nearest | up
+
+fn shortened(n: Nat, rounding: Rounding) -> Text {
+  digits = n.decimal()
+  if digits.size <= 6 { return digits }
+
+  rest = digits.bytes[3..]
+  rounds_up = match rounding {
+    :down => false
+    :nearest => rest[0] >= '5'
+    :up => rest.any(digit => digit != '0')
+  }
+
+  // Rounding 999 up adds a digit.
+  leading = "{(digits[..3].to_int() else panic("these are digits")) + Int(rounds_up)}"
+  "{leading[..1]}.{leading[1..3]}e{rest.size + leading.size - 1}"
+}
+
 pub fn exactly(size: Nat) -> Estimate { Estimate { size, low: size, high: size, is_exact: true } }
 
 // Scales up a sample that has `count` elements, and was taken at the rate 2^-halvings.

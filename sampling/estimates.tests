@@ -54,3 +54,18 @@ test "the misses at all rates together are as rare as was promised" {
 
   expect 0.0 < chance <= 1.0 - confidence
 }
+
+test shortened {
+  nat(999_999), :up        => "999999"
+  nat(1_000_000), :up      => "1.00e6"
+  nat(1_000_001), :up      => "1.01e6"
+  nat(1_234_999), :nearest => "1.23e6"
+  nat(1_235_000), :nearest => "1.24e6"
+  nat(9_999_999), :down    => "9.99e6"
+  nat(9_999_999), :nearest => "1.00e7"
+}
+
+test "an estimate is shown with its range, and an exact size in full" {
+  expect "{rough(2_879_999, 3_072_000, 3_270_001)}" == "about 3.07e6 (2.87e6 to 3.28e6)"
+  expect "{exactly(nat(123_456_789))}" == "exactly 123456789"
+}
