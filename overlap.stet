@@ -6,6 +6,8 @@
 
 pub module
 
+must only panic explicitly
+
 import big { Nat }
 import random { Rng }
 import ./sampling/depths { Depth, deepest }
@@ -27,8 +29,8 @@ pub type Pattern = patterns.Pattern
 pub type Bits = patterns.Bits
 pub type BadPattern = patterns.BadPattern
 
-// The most elements that a sample may hold.
-pub type Capacity = Size where it >= 1
+// The most elements that a sample may hold. Memory is only used for those that it does hold.
+pub type Capacity = Int where 1 <= it <= Size.max_items()
 
 type Held<Element: Owned> { element: Element, depth: Depth }
 
@@ -117,6 +119,7 @@ fn draw_fresh<S: ImplicitSet>(
 
   depths = deepest(size, halvings, capacity + 1, edit rng)
   elements = draw_distinct(set, size, depths.size, edit rng).into_list()
+  if elements.size != depths.size { panic("each depth gets an element") }
   List.filled_by(depths.size, at => Held { element: elements[at], depth: depths[at] })
 }
 
@@ -127,6 +130,7 @@ fn thin<Element: Owned>(
   capacity: Capacity,
 ) -> Size {
   proved require every each in held { each.depth >= halvings }
+  claim terminates
   claim held.size <= capacity and result >= halvings
   claim identical(held, (old held).filter(each => each.depth >= result))
 
@@ -137,6 +141,7 @@ fn thin<Element: Owned>(
 
   var needed = halvings
   while held.size > capacity {
+    decreases held.size
     invariant needed >= halvings
     invariant identical(held, (old held).filter(each => each.depth >= needed))
     invariant needed == halvings or (old held).count(each => each.depth >= needed - 1) > capacity

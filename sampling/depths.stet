@@ -42,6 +42,8 @@ pub fn deepest(size: Nat, halvings: Size, limit: Size, edit rng: Rng) -> List<De
 
 // Returns the largest k for which the ticket is below 2^-k, or 0 if it has been rounded up to 1.
 fn ticket_depth(ticket: F64) -> Int {
+  claim 0 <= result <= 1100
+
   (_, exponent) = ticket.frexp()
   max(-exponent, 0)
 }

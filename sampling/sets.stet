@@ -41,7 +41,7 @@ pub fn draw_distinct<S: ImplicitSet>(
   count: Size,
   edit rng: Rng,
 ) -> Set<S.Element> fails BadSet {
-  require Nat.from_u64(u64(count)).compare(size) <= 0
+  proved require count <= size.value()
   claim if succeeds {
     result.size == count and every element in result { set.has(element) }
   }
@@ -77,6 +77,8 @@ fn draw_another<S: ImplicitSet>(
 
 // A new element takes 1 + found / (size - found) draws on average, which is rounded up here.
 fn draws_allowed(size: Nat, found: Size) -> Int {
+  proved require found < size.value()
+
   small_size = size.to_u64() else return 2 * patience  // `found` is far less than half of it.
   patience * (2 + Int(u64(found) / (small_size - u64(found))))
 }
