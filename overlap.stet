@@ -32,20 +32,19 @@ pub type BadPattern = patterns.BadPattern
 // The most elements that a sample may hold. Memory is only used for those that it does hold.
 pub type Capacity = Int where 1 <= it <= Size.max_items()
 
-type Held<Element: Owned> { element: Element, depth: Depth }
+internal data Held<Element: Owned> { element: Element, depth: Depth }
 
 pub type Estimator<Element: Key + Copy + Owned> {
   pub readonly capacity: Capacity,
   pub readonly halvings: Size,  // The sampling rate is 2^-halvings.
-  held: List<Held<Element>>,
+  internal readonly held: List<Held<Element>>,
   rng: Rng,
 
   // The union is no smaller than its largest set, and no larger than all of them together.
-  largest_size: Nat,
-  total_size: Nat,
+  internal readonly largest_size: Nat,
+  internal readonly total_size: Nat,
 }
   claim @held.size <= @capacity
-  claim @held.all_distinct(each => each.element)
   claim every each in @held { each.depth >= @halvings }
   claim @total_size.value() >= max(@largest_size.value(), @held.size)
   claim if @halvings > 0 { @total_size.value() > @capacity }
@@ -72,6 +71,10 @@ pub fn Estimator.add<Element: Key + Copy + Owned, S: ImplicitSet of Element>(edi
   claim @capacity == old @capacity and @halvings >= old @halvings
   claim if fails { identical(self, Estimator { ..old self, rng: @rng }) }
   claim every each in @held { set.has(each.element) or (old @held).has(each) }
+
+  // This isn't a claim on the type, since each importer would then have to prove it for their sets.
+  claim if has_no_repeats(old @held) { has_no_repeats(@held) }
+
   claim if succeeds {
     @total_size.value() == old @total_size.value() + set.size().value()
       and @largest_size.value() == max(old @largest_size.value(), set.size().value())
@@ -85,16 +88,10 @@ pub fn Estimator.add<Element: Key + Copy + Owned, S: ImplicitSet of Element>(edi
     outside.is_prefix_of(@held) and @held.size == outside.size + set.size().value()
   }
 
-  // The same count, in the words that proved.stet uses.
-  claim outside.size == (old self).sample().filter(element => not set.has(element)).size
-
   // Only this can fail, so it comes before any change to the sample.
   size = set.size()
   fresh = draw_fresh(set, size, @halvings, @capacity, edit @rng)
-
-  // Without this, an element would get another chance of being held for each set that covers it.
-  @held.retain(each => not set.has(each.element))
-  @held.append(fresh)
+  replace_covered(edit @held, set, fresh)
   @halvings = thin(edit @held, @halvings, @capacity)
   @total_size = @total_size.add(size)
   if size.compare(@largest_size) > 0 { @largest_size = size }
@@ -109,7 +106,7 @@ fn draw_fresh<S: ImplicitSet>(
   capacity: Capacity,
   edit rng: Rng,
 ) -> List<Held<S.Element>> fails BadSet {
-  claim if succeeds { result.all_distinct(each => each.element) }
+  claim if succeeds { has_no_repeats(result) }
   claim if succeeds {
     every each in result { set.has(each.element) and each.depth >= halvings }
   }
@@ -123,8 +120,28 @@ fn draw_fresh<S: ImplicitSet>(
   List.filled_by(depths.size, at => Held { element: elements[at], depth: depths[at] })
 }
 
+// Puts a set's fresh samples in place of the held ones that it covers. Keeping both would give an
+// element another chance of being held for each set that it's in.
+fn replace_covered<S: ImplicitSet>(
+  edit held: List<Held<S.Element>>,
+  set: S,
+  take fresh: List<Held<S.Element>>,
+) {
+  claim identical(held, (old held).filter(each => not set.has(each.element)) + old fresh)
+  claim every each in held { (old held).has(each) or (old fresh).has(each) }
+  claim held.size <= old held.size + old fresh.size
+  claim if has_no_repeats(old held)
+      and has_no_repeats(old fresh)
+      and every each in old fresh { set.has(each.element) } {
+    has_no_repeats(held)
+  }
+
+  held.retain(each => not set.has(each.element))
+  held.append(fresh)
+}
+
 // Halves the rate until the sample fits, and returns the new number of halvings.
-fn thin<Element: Owned>(
+fn thin<Element: Key + Owned>(
   edit held: List<Held<Element>>,
   halvings: Size,
   capacity: Capacity,
@@ -133,6 +150,9 @@ fn thin<Element: Owned>(
   claim terminates
   claim held.size <= capacity and result >= halvings
   claim identical(held, (old held).filter(each => each.depth >= result))
+  claim held.size <= old held.size and every each in held { each.depth >= result }
+  claim if result > halvings { old held.size > capacity }
+  claim if has_no_repeats(old held) { has_no_repeats(held) }
 
   // With one halving fewer, it would have overflowed.
   claim if result > halvings {
@@ -182,7 +202,8 @@ pub fn Estimator.estimate(self, confidence: Confidence = 0.95) -> Estimate {
 // Returns `count` different elements of the union, or the whole sample if it has fewer. Each
 // element of the union is as likely as any other. Asking doesn't affect later estimates.
 pub fn Estimator.examples(self, count: Size) -> List<Element> {
-  claim result.size == min(count, @held.size) and result.all_distinct(element => element)
+  claim result.size == min(count, @held.size)
+  claim if has_no_repeats(@held) { result.all_distinct(element => element) }
   claim every element in result {
     any each in @held { each.element == element }
   }
@@ -198,11 +219,6 @@ pub fn Estimator.examples(self, count: Size) -> List<Element> {
 // Returns the number of elements in the sample.
 pub fn Estimator.sample_size(self) -> Size { @held.size }
 
-// Returns the elements in the sample, for the claims in proved.stet.
-internal spec fn Estimator.sample(self) -> [Element] { @held.map(each => each.element) }
-
-// Whether a union of this size is inside the limits that the estimator takes to be certain.
-internal spec fn Estimator.allows(self, size: Int) -> Bool {
-  @largest_size.value() <= size <= @total_size.value()
-    and if @halvings == 0 { size == @held.size } else { size > @capacity }
+internal spec fn has_no_repeats<Element: Key + Owned>(held: [Held<Element>]) -> Bool {
+  held.all_distinct(each => each.element)
 }

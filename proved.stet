@@ -3,7 +3,7 @@
 
 import big { Nat }
 import random { Rng }
-import ./overlap { Capacity, Confidence, Estimate, Estimator, ImplicitSet }
+import ./overlap { Capacity, Confidence, Estimate, Estimator, ImplicitSet, has_no_repeats }
 
 // Nothing ties the three fields to each other.
 pub data AnySet { stated_size: Nat, members: List<Int>, draws: List<Int> } where draws.size > 0
@@ -21,8 +21,8 @@ pub fn examples_of(sets: [AnySet], capacity: Capacity, seed: Int, count: Size) -
 
   var union = Estimator<Int>.new(capacity, seed)
   for set in sets {
-    invariant union.capacity == capacity
-    invariant every element in union.sample() { is_covered(element, sets) }
+    invariant union.capacity == capacity and has_no_repeats(union.held)
+    invariant every each in union.held { is_covered(each.element, sets) }
 
     union.add(set) catch _ { continue }
   }
@@ -61,21 +61,26 @@ fn add_to(edit union: Estimator<Int>, set: AnySet, before: ProofOnly<List<Int>>)
   claim union.capacity == old union.capacity
   claim if succeeds { describes(union, with_set(before, set)) }
 
-  spec sample = union.sample()
-  spec sample_outside = sample.filter(element => not set.members.has(element))
+  // The held elements that the set misses are among those of the union that it misses, and at the
+  // full rate they're all of them.
+  spec held_outside = union.held.filter(each => not set.members.has(each.element))
   spec all_outside = before.filter(element => not set.members.has(element))
-  proof pigeonhole(sample, element => element, before)
-  proof pigeonhole(sample_outside, element => element, all_outside)
-  prove if union.halvings == 0 { all_outside.size <= sample_outside.size } by {
-    pigeonhole(all_outside, element => element, sample_outside)
+  proof pigeonhole(union.held, each => each.element, before)
+  proof pigeonhole(held_outside, each => each.element, all_outside)
+  prove if union.halvings == 0 { all_outside.size <= held_outside.size } by {
+    pigeonhole(all_outside, element => element, held_outside.map(each => each.element))
   }
 
   proof pigeonhole(before, element => element, with_set(before, set))
   union.add(set)
 }
 
+// What an estimator knows for certain about the union, whose elements are `all`.
 spec fn describes(union: Estimator<Int>, all: [Int]) -> Bool {
-  union.allows(all.size) and every element in union.sample() { all.has(element) }
+  union.largest_size.value() <= all.size <= union.total_size.value()
+    and (if union.halvings == 0 { all.size == union.held.size } else { all.size > union.capacity })
+    and has_no_repeats(union.held)
+    and every each in union.held { all.has(each.element) }
 }
 
 spec fn states_true_size(set: AnySet) -> Bool {
