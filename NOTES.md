@@ -9,6 +9,12 @@
 2. Every held element belongs to some set that was seen, and none is held twice.
 3. The sample never outgrows its capacity, and its rate drops only when it would overflow.
 4. No set is needed again after it has been added.
-5. Every element of the union is equally likely to be held, however many sets cover it.
+5. An element that many sets cover counts no more than one that a single set covers.
 6. The error range holds the true size at least as often as it says.
 7. A set that's refused leaves the sample and the estimate as they were.
+
+## Other rules
+- Points with different numbers of dimensions are different elements, and so are strings of bits with different widths. One estimator may hold a mix.
+- An estimate and its range are never below the largest set or above the sum of all the sets. Once the sample has overflowed, they're above its capacity too. If those limits meet, as for a single set, the size is called exact.
+- `examples` gives the same answer until the next `add`.
+- An estimate that isn't exact prints numbers of a million or more to three digits, with its range rounded outward.

@@ -200,7 +200,7 @@ pub fn Estimator.estimate(self, confidence: Confidence = 0.95) -> Estimate {
 }
 
 // Returns `count` different elements of the union, or the whole sample if it has fewer. Each
-// element of the union is as likely as any other. Asking doesn't affect later estimates.
+// held element is as likely as any other. Asking doesn't affect later estimates.
 pub fn Estimator.examples(self, count: Size) -> List<Element> {
   claim result.size == min(count, @held.size)
   claim if has_no_repeats(@held) { result.all_distinct(element => element) }
