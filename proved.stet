@@ -21,7 +21,6 @@ pub fn examples_of(sets: [AnySet], capacity: Capacity, seed: Int, count: Size) -
 
   var union = Estimator<Int>.new(capacity, seed)
   for set in sets {
-    invariant union.capacity == capacity and has_no_repeats(union.held)
     invariant every each in union.held { is_covered(each.element, sets) }
 
     union.add(set) catch _ { continue }

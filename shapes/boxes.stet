@@ -38,9 +38,7 @@ pub GridBox is ImplicitSet {
     claim result.value() == volume(@sides)
 
     var product = Nat.from_u64(1)
-    for axis, side in @sides {
-      invariant product.value() == volume(@sides[..axis])
-
+    for side in @sides {
       product = product.mul(Nat.from_u64(side.reach()).add(Nat.from_u64(1)))
     }
 

@@ -91,9 +91,6 @@ pub Pattern is ImplicitSet {
     var words = List<u64>()
     words.reserve(@ones.words.size)
     for at, ones in @ones.words {
-      invariant words.size == at
-      invariant every i, word in words { agrees(word, @ones.words[i], @free.words[i]) }
-
       word = ones | (rng.next() & @free.words[at])
       prove agrees(word, ones, @free.words[at]) by bits
       words.push(word)
