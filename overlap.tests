@@ -170,3 +170,12 @@ test "an example is as likely to come from any part of the union" {
   // Each is expected 100 times, with a standard deviation of 10.
   expect tally.all(count => 55 <= count <= 145)
 }
+
+test "even a tiny sample's range keeps to what's certain" (stream: List<(Few, Few)>, seed: Int) {
+  spans = stream.map(((start, count)) => span(start, count))
+  union = estimator_of(spans, 2, seed)
+  estimate = union.estimate()
+  expect spans.all(each => each.count <= small(estimate.low))
+  expect small(estimate.high) <= spans.sum(each => each.count)
+  expect union.halvings == 0 or small(estimate.low) > 2
+}

@@ -29,3 +29,8 @@ test "a set's patience grows as its new elements get rarer" {
   expect draws_allowed(Nat.from_u64(1000), 999) >= 64 * 1000
   expect draws_allowed(Nat.from_u64(1).shl(64), 999) > 64
 }
+
+test "a refusal says which answers disagreed" {
+  expect "{BadSet.drew_outsider}".contains("membership test")
+  expect "{BadSet.too_few_elements}".contains("size")
+}
