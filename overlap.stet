@@ -191,6 +191,21 @@ pub fn Estimator.estimate(self, confidence: Confidence = 0.95) -> Estimate {
   claim if result.is_exact { result.low.value() == result.high.value() }
   claim if @halvings == 0 { result.is_exact and result.size.value() == @held.size }
 
+  // Once the rate has dropped, each held element stands for 2^halvings. The range is the one for
+  // this sample, this capacity and the caller's confidence. Both are cut to what's certain.
+  spec least = max(@largest_size.value(), @capacity + 1)
+  spec most = @total_size.value()
+  claim if @halvings > 0 {
+    result.size.value() == min(max(@held.size * big.power(2, @halvings), least), most)
+      and result.is_exact == (least == most)
+  }
+
+  claim if @halvings > 0 {
+    uncut = estimates.from_sample(@held.size, @halvings, @capacity, confidence)
+    result.low.value() == min(max(uncut.low.value(), least), result.size.value())
+      and result.high.value() == min(max(uncut.high.value(), result.size.value()), most)
+  }
+
   if @halvings == 0 { return estimates.exactly(Nat.from_u64(u64(@held.size))) }
 
   // The sample has overflowed, so the union is larger than its capacity.

@@ -124,6 +124,28 @@ test "one set's size is exact even if it doesn't fit" (seed: Int) {
   expect union.estimate() == estimates.exactly(Nat.from_u64(123_456_789))
 }
 
+// Holds `count` elements at the rate 1/1024, with certain limits too far apart to cut its range.
+fn thinned(count: Size, capacity: Capacity) -> Estimator<Int> {
+  Estimator {
+    capacity,
+    halvings: 10,
+    held: List.filled_by(count, element => Held { element, depth: 10 }),
+    rng: random.new(1),
+    largest_size: Nat.from_u64(1),
+    total_size: Nat.from_u64(1 << 40),
+  }
+}
+
+fn numbers(estimate: Estimate) -> (Int, Int, Int) {
+  (small(estimate.low), small(estimate.size), small(estimate.high))
+}
+
+test "a range depends on the sample, the capacity and the confidence, which is 95% by default" {
+  expect numbers(thinned(3000, 4096).estimate()) == (2_876_743, 3_072_000, 3_278_114)
+  expect numbers(thinned(3000, 4096).estimate(0.999)) == (2_825_074, 3_072_000, 3_336_521)
+  expect numbers(thinned(3000, 1 << 20).estimate()) == (2_870_044, 3_072_000, 3_285_591)
+}
+
 test "estimates are centered on the truth, and their ranges hold it without being loose" {
   // Ten sets of 4 units, each 1 unit after the last, cover 13 units.
   unit = each(20, 1000, 1_000_000_000_000)

@@ -90,7 +90,16 @@ pub fn Estimate.within(self, at_least: Nat, at_most: Nat) -> Estimate {
   claim at_least.value() <= result.low.value() <= result.size.value()
   claim result.size.value() <= result.high.value() <= at_most.value()
   claim result.size.value() == min(max(@size.value(), at_least.value()), at_most.value())
+  claim result.low.value() == min(max(@low.value(), at_least.value()), result.size.value())
+  claim result.high.value() == min(max(@high.value(), result.size.value()), at_most.value())
   claim result.is_exact == (at_least.value() == at_most.value())
+
+  // A range that held the true size still does.
+  claim every truth: Nat {
+    if max(@low.value(), at_least.value()) <= truth.value() <= min(@high.value(), at_most.value()) {
+      result.low.value() <= truth.value() <= result.high.value()
+    }
+  }
 
   size = clamped(@size, at_least, at_most)
   Estimate {
