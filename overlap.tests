@@ -53,6 +53,27 @@ test "a refused set changes nothing, and the stream can go on" (seed: Int) {
   expect union.sample_size() == 15
 }
 
+// The first 2^width numbers.
+data Numbers { width: Size }
+
+Numbers is ImplicitSet {
+  fn size(self) -> Nat { Nat.from_u64(1).shl(@width) }
+  fn has(self, n: Nat) -> Bool { n.bit_length() <= @width }
+  fn draw(self, edit rng: Rng) -> Nat { Nat.from_bytes(rng.bytes(@width / 8 + 1)).low_bits(@width) }
+}
+
+test "honest sets are accepted at every rate" {
+  // Each set is twice the last, so the rate halves about once for each.
+  var union = Estimator<Nat>.new(100, 1), rates = Set<Int>()
+  for width in 0..=300 {
+    rates.put(union.halvings)
+    expect union.add(Numbers { width }) succeeds
+    expect union.estimate().low == Numbers { width }.size()
+  }
+
+  for halvings in 0..290 { expect rates.has(halvings) }
+}
+
 test "the same seed gives the same sample, and another gives another" {
   spans = [span(0, 1_000_000), span(500_000, 1_000_000)]
   expect estimator_of(spans, 20, 1).elements() == estimator_of(spans, 20, 1).elements()

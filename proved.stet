@@ -3,7 +3,11 @@
 
 import big { Nat }
 import random { Rng }
-import ./overlap { Capacity, Confidence, Estimate, Estimator, ImplicitSet, has_no_repeats }
+import ./overlap {
+  BadSet, Bits, Capacity, Confidence, Estimate, Estimator, GridBox, ImplicitSet, Pattern, Point,
+  has_no_repeats,
+}
+import ./sampling/sets { draw_another }
 
 // Nothing ties the three fields to each other.
 pub data AnySet { stated_size: Nat, members: List<Int>, draws: List<Int> } where draws.size > 0
@@ -51,6 +55,56 @@ pub fn estimate_of(
   }
 
   (union.estimate(confidence), union.halvings)
+}
+
+// Only `draw_another` can refuse a set, and it's told the set's own size.
+//
+// This law and the next can't go on the generic functions. A claim about calls can't follow an
+// unknown set's members, so `stet add` would tell each importer that the package isn't proved.
+pub fn add_any_set(edit union: Estimator<Int>, set: AnySet) fails BadSet {
+  claim if fails problem { draw_another failed problem }
+  claim before draw_another(size: stated) { stated == set.stated_size }
+
+  union.add(set)
+}
+
+// A set is only refused for what it drew: an element that it doesn't have, or nothing but repeats
+// for 64 times as long as a new element should take, which is size / (size - drawn.size) draws.
+pub fn draw_from_any_set(set: AnySet, size: Nat, drawn: Set<Int>, edit rng: Rng) -> Int
+    fails BadSet {
+  proved require drawn.size < size.value()
+  claim if fails :drew_outsider {
+    any AnySet.draw returned element { not set.members.has(element) }
+  }
+
+  claim if fails :too_few_elements {
+    AnySet.draw.calls.size * (size.value() - drawn.size) >= 64 * size.value()
+      and every AnySet.draw returned element { drawn.has(element) }
+  }
+
+  draw_another(set, size, drawn, edit rng)
+}
+
+// A set that only draws its own elements is never blamed for an outsider. It could still repeat
+// itself by bad luck, but not if a single draw is enough.
+pub fn add_honest_set(edit union: Estimator<Int>, set: AnySet) fails BadSet {
+  proved require every element in set.draws { set.members.has(element) }
+  claim never fails :drew_outsider
+  claim if set.stated_size.value() <= 1 { succeeds }
+
+  union.add(set)
+}
+
+pub fn add_box(edit union: Estimator<Point>, box: GridBox) fails BadSet {
+  claim never fails :drew_outsider
+
+  union.add(box)
+}
+
+pub fn add_pattern(edit union: Estimator<Bits>, pattern: Pattern) fails BadSet {
+  claim never fails :drew_outsider
+
+  union.add(pattern)
 }
 
 fn add_to(edit union: Estimator<Int>, set: AnySet, before: ProofOnly<List<Int>>) {

@@ -46,26 +46,33 @@ pub fn draw_distinct<S: ImplicitSet>(
     result.size == count and every element in result { set.has(element) }
   }
 
+  claim if count <= 1 { never fails :too_few_elements }
+
   var drawn = Set<S.Element>()
   for found in 0..count {
     invariant drawn.size == found and every element in drawn { set.has(element) }
 
-    element = draw_another(set, drawn, draws_allowed(size, found), edit rng)
+    element = draw_another(set, size, drawn, edit rng)
     drawn.put(element)
   }
 
   drawn
 }
 
-fn draw_another<S: ImplicitSet>(
+// Returns an element that hasn't been drawn yet. proved.stet says when it may refuse the set.
+pub fn draw_another<S: ImplicitSet>(
   set: S,
+  size: Nat,
   drawn: Set<S.Element>,
-  tries: Int,
   edit rng: Rng,
 ) -> S.Element fails BadSet {
+  proved require drawn.size < size.value()
   claim if succeeds { set.has(result) and not drawn.has(result) }
+  claim if drawn.is_empty() { never fails :too_few_elements }
 
-  for _ in 0..tries {
+  for tries in 0..draws_allowed(size, drawn.size) {
+    invariant tries == 0 or not drawn.is_empty()
+
     element = set.draw(edit rng)
     if drawn.has(element) { continue }
     if not set.has(element) { fail :drew_outsider }
@@ -78,6 +85,7 @@ fn draw_another<S: ImplicitSet>(
 // A new element takes 1 + found / (size - found) draws on average, which is rounded up here.
 fn draws_allowed(size: Nat, found: Size) -> Int {
   proved require found < size.value()
+  claim result > 0 and result * (size.value() - found) >= 64 * size.value()
 
   small_size = size.to_u64() else return 2 * patience  // `found` is far less than half of it.
   patience * (2 + Int(u64(found) / (small_size - u64(found))))
