@@ -1,0 +1,36 @@
+#!/bin/sh
+# An importer proves the generic code again for its own types, so a claim can pass here and still
+# fail there. This adds the package to a new program, which has a set of its own, and proves that.
+set -eu
+package=$PWD
+program=$(mktemp -d)
+trap 'rm -rf "$program"' EXIT
+cd "$program"
+
+stet new . tool empty
+cat > src/main.stet <<'END'
+import big { Nat }
+import me/overlap { Bits, Estimator, ImplicitSet, Pattern }
+import random { Rng }
+
+data Numbers { width: Size }
+
+Numbers is ImplicitSet {
+  fn size(self) -> Nat { Nat.from_u64(1).shl(@width) }
+  fn has(self, n: Nat) -> Bool { n.bit_length() <= @width }
+  fn draw(self, edit rng: Rng) -> Nat { Nat.from_bytes(rng.bytes(@width / 8 + 1)).low_bits(@width) }
+}
+
+fn main() {
+  var numbers = Estimator<Nat>.new(capacity: 100, seed: 1)
+  numbers.add(Numbers { width: 100 })
+  Console.print("{numbers.estimate()}, such as {numbers.examples(1)}")
+
+  var strings = Estimator<Bits>.new(capacity: 100, seed: 1)
+  strings.add(Pattern.parse("1??"))
+  Console.print("{strings.estimate()}, such as {strings.examples(1)}")
+}
+END
+
+stet add "$package" me/overlap
+stet prove --thorough
