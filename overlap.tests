@@ -53,6 +53,39 @@ test "a refused set changes nothing, and the stream can go on" (seed: Int) {
   expect union.sample_size() == 15
 }
 
+type Offer = honest(Few, Few) | overstated(Few, Few) | stray(Few, Few)
+
+test "refused sets leave no trace, at any rate" (stream: List<Offer>, room: Few, seed: Int) {
+  var union = Estimator<Int>.new(room + 1, seed), listed = Set<Int>()
+  for offer in stream {
+    before = copy union
+    match offer {
+      :honest(start, count) => {
+        union.add(span(start, count))
+        for element in start..start + count { listed.add(element) }
+      }
+      :overstated(start, count) => {
+        few = span(start, count % (room + 1) + 1)
+        liar = Liar { sized: span(0, 1 << 40), tested: few, drawn: few }
+        expect union.add(liar) fails :too_few_elements
+      }
+      :stray(start, count) => {
+        liar = Liar { sized: span(0, 1 << 40), tested: span(start, count), drawn: span(-5, 5) }
+        expect union.add(liar) fails :drew_outsider
+      }
+    }
+
+    if offer is not :honest(_, _) {
+      expect union.held == before.held and union.estimate() == before.estimate()
+    }
+
+    expect (union.halvings == 0) == (listed.size <= room + 1)
+    if union.halvings == 0 {
+      expect union.estimate() == estimates.exactly(Nat.from_u64(u64(listed.size)))
+    }
+  }
+}
+
 // The first 2^width numbers.
 data Numbers { width: Size }
 

@@ -18,43 +18,53 @@ AnySet is ImplicitSet {
   fn draw(self, edit rng: Rng) -> Int { @draws[rng.below(@draws.size)] }
 }
 
-// Whatever the sets answer, each example is in one of them, and none is given twice.
-pub fn examples_of(sets: [AnySet], capacity: Capacity, seed: Int, count: Size) -> List<Int> {
-  claim result.size <= capacity and result.all_distinct(element => element)
-  claim every element in result { is_covered(element, sets) }
-
-  var union = Estimator<Int>.new(capacity, seed)
-  for set in sets {
-    invariant every each in union.held { is_covered(each.element, sets) }
-
-    union.add(set) catch _ { continue }
+// Whatever the sets answer, each example is in one that was accepted, and none is given twice. If
+// those state their true sizes and their union fits, any of its elements can be had.
+pub fn examples_of(
+  sets: [AnySet],
+  capacity: Capacity,
+  seed: Int,
+  count: Size,
+) -> (List<Int>, List<AnySet>) {
+  spec examples = result.0
+  spec accepted = result.1
+  claim examples.size <= capacity and examples.all_distinct(element => element)
+  claim every element in examples { is_covered(element, accepted) }
+  claim if state_true_sizes(accepted) and union_of(accepted).size <= capacity {
+    examples.size == min(count, union_of(accepted).size)
   }
 
-  union.examples(count)
+  (union, kept) = add_all(sets, capacity, seed)
+  (union.examples(count), kept)
 }
 
-// If the sets state their true sizes, a union that fits is counted exactly, at the full rate. And
-// no estimate is called exact unless it's right.
+pub data Outcome { accepted: List<AnySet>, estimate: Estimate, halvings: Size }
+
+// If the accepted sets state their true sizes, a union that fits is counted exactly, at the full
+// rate. And no estimate is called exact unless it's right. The refused ones may say anything.
 pub fn estimate_of(
   sets: [AnySet],
   capacity: Capacity,
   seed: Int,
   confidence: Confidence,
-) -> (Estimate, Size) {
-  proved require every set in sets { states_true_size(set) }
-  spec truth = union_of(sets).size
-  claim if succeeds { (result.1 == 0) == (truth <= capacity) }
-  claim if succeeds and truth <= capacity { result.0.is_exact }
-  claim if succeeds and result.0.is_exact { result.0.size.value() == truth }
-
-  var union = Estimator<Int>.new(capacity, seed)
-  for at, set in sets {
-    invariant union.capacity == capacity and describes(union, union_of(sets[..at]))
-
-    add_to(edit union, set, proof_only(union_of(sets[..at])))
+) -> Outcome {
+  spec truth = union_of(result.accepted).size
+  claim if state_true_sizes(result.accepted) {
+    (result.halvings == 0) == (truth <= capacity)
+      and (if truth <= capacity { result.estimate.is_exact })
+      and (if result.estimate.is_exact { result.estimate.size.value() == truth })
   }
 
-  (union.estimate(confidence), union.halvings)
+  // However the draws fall, the range keeps to what's certain.
+  claim if state_true_sizes(result.accepted) {
+    every set in result.accepted { set.stated_size.value() <= result.estimate.low.value() }
+  }
+
+  claim result.estimate.high.value() <= result.accepted.sum(set => set.stated_size.value())
+  claim if result.halvings > 0 { result.estimate.low.value() > capacity }
+
+  (union, accepted) = add_all(sets, capacity, seed)
+  Outcome { accepted, estimate: union.estimate(confidence), halvings: union.halvings }
 }
 
 // Only `draw_another` can refuse a set, and it's told the set's own size.
@@ -107,34 +117,74 @@ pub fn add_pattern(edit union: Estimator<Bits>, pattern: Pattern) fails BadSet {
   union.add(pattern)
 }
 
-fn add_to(edit union: Estimator<Int>, set: AnySet, before: ProofOnly<List<Int>>) {
-  proved require states_true_size(set),
-    before.all_distinct(element => element),
-    describes(union, before)
-  claim union.capacity == old union.capacity
-  claim if succeeds { describes(union, with_set(before, set)) }
+// Adds each set in turn, and goes on after one that's refused. It also returns the accepted ones.
+fn add_all(sets: [AnySet], capacity: Capacity, seed: Int) -> (Estimator<Int>, List<AnySet>) {
+  claim result.0.capacity == capacity and follows(result.0, result.1)
 
-  // The held elements that the set misses are among those of the union that it misses, and at the
-  // full rate they're all of them.
+  var union = Estimator<Int>.new(capacity, seed), accepted = List<AnySet>()
+  for set in sets {
+    invariant union.capacity == capacity and follows(union, accepted)
+
+    add_to(edit union, set, accepted) catch _ { continue }
+    accepted.push(set)
+  }
+
+  (union, accepted)
+}
+
+fn add_to(edit union: Estimator<Int>, set: AnySet, accepted: [AnySet]) {
+  proved require follows(union, accepted)
+  claim union.capacity == old union.capacity
+  claim if succeeds { follows(union, accepted + [set]) } else { follows(union, accepted) }
+
+  spec before = union_of(accepted)
+  proof if state_true_sizes(accepted) and states_true_size(set) {
+    count_outside(union, before, set)
+  }
+
+  prove union_of(accepted + [set]) == with_set(before, set)
+  union.add(set)
+}
+
+// The held elements that the set misses are among those of the union that it misses, and at the
+// full rate they're all of them.
+proof fn count_outside(union: Estimator<Int>, before: [Int], set: AnySet) {
+  require before.all_distinct(element => element),
+    describes(union, before),
+    has_no_repeats(union.held),
+    every each in union.held { before.has(each.element) }
+
   spec held_outside = union.held.filter(each => not set.members.has(each.element))
   spec all_outside = before.filter(element => not set.members.has(element))
-  proof pigeonhole(union.held, each => each.element, before)
-  proof pigeonhole(held_outside, each => each.element, all_outside)
+  claim held_outside.size <= all_outside.size
+  claim if union.halvings == 0 { held_outside.size == all_outside.size }
+  claim before.size <= with_set(before, set).size
+
+  pigeonhole(union.held, each => each.element, before)
+  pigeonhole(held_outside, each => each.element, all_outside)
   prove if union.halvings == 0 { all_outside.size <= held_outside.size } by {
     pigeonhole(all_outside, element => element, held_outside.map(each => each.element))
   }
 
-  proof pigeonhole(before, element => element, with_set(before, set))
-  union.add(set)
+  pigeonhole(before, element => element, with_set(before, set))
 }
 
-// What an estimator knows for certain about the union, whose elements are `all`.
+// How an estimator stands to the sets that it has accepted.
+spec fn follows(union: Estimator<Int>, accepted: [AnySet]) -> Bool {
+  has_no_repeats(union.held)
+    and (every each in union.held { is_covered(each.element, accepted) })
+    and (every set in accepted { set.stated_size.value() <= union.largest_size.value() })
+    and union.total_size.value() == accepted.sum(set => set.stated_size.value())
+    and if state_true_sizes(accepted) { describes(union, union_of(accepted)) }
+}
+
+// What an estimator knows for certain about the size of the union, whose elements are `all`.
 spec fn describes(union: Estimator<Int>, all: [Int]) -> Bool {
   union.largest_size.value() <= all.size <= union.total_size.value()
-    and (if union.halvings == 0 { all.size == union.held.size } else { all.size > union.capacity })
-    and has_no_repeats(union.held)
-    and every each in union.held { all.has(each.element) }
+    and if union.halvings == 0 { all.size == union.held.size } else { all.size > union.capacity }
 }
+
+spec fn state_true_sizes(sets: [AnySet]) -> Bool { sets.all(set => states_true_size(set)) }
 
 spec fn states_true_size(set: AnySet) -> Bool {
   set.members.all_distinct(element => element) and set.stated_size.value() == set.members.size
@@ -147,7 +197,7 @@ spec fn is_covered(element: Int, sets: [AnySet]) -> Bool {
 // Lists the union. The claims show that this is what the word means.
 spec fn union_of(sets: [AnySet]) -> [Int] {
   claim every element: Int { result.has(element) == is_covered(element, sets) }
-  claim if sets.all(set => states_true_size(set)) { result.all_distinct(element => element) }
+  claim if state_true_sizes(sets) { result.all_distinct(element => element) }
 
   last = sets.last() else return []
   with_set(union_of(sets[..sets.size - 1]), last)
