@@ -99,13 +99,13 @@ pub fn Estimator.add<Element: Key + Copy + Owned, S: ImplicitSet of Element>(edi
 
 // Samples a set at the current rate. It stops at one more than the capacity, which is sure to
 // overflow. Thinning then drops the last of those, so it would have dropped any shallower ones too.
-fn draw_fresh<S: ImplicitSet>(
+fn draw_fresh<Element: Key + Copy + Owned, S: ImplicitSet of Element>(
   set: S,
   size: Nat,
   halvings: Size,
   capacity: Capacity,
   edit rng: Rng,
-) -> List<Held<S.Element>> fails BadSet {
+) -> List<Held<Element>> fails BadSet {
   claim if succeeds { has_no_repeats(result) }
   claim if succeeds {
     every each in result { set.has(each.element) and each.depth >= halvings }

@@ -7,6 +7,7 @@ import ./overlap {
   BadSet, Bits, Capacity, Confidence, Estimate, Estimator, GridBox, ImplicitSet, Pattern, Point,
   has_no_repeats,
 }
+import ./sampling/depths { deepest }
 import ./sampling/sets { draw_another }
 
 // Nothing ties the three fields to each other.
@@ -67,10 +68,33 @@ pub fn estimate_of(
   Outcome { accepted, estimate: union.estimate(confidence), halvings: union.halvings }
 }
 
-// Only `draw_another` can refuse a set, and it's told the set's own size.
-//
-// This law and the next can't go on the generic functions. A claim about calls can't follow an
+// The next three laws can't go on the generic functions. A claim about calls can't follow an
 // unknown set's members, so `stet add` would tell each importer that the package isn't proved.
+
+// The set is sampled once, at the current rate, and that takes the place of the held elements that
+// it covers. The rate then drops just as far as it must for all of those to fit, and no others go.
+pub fn sample_any_set(edit union: Estimator<Int>, set: AnySet) fails BadSet {
+  spec outside = (old union.held).filter(each => not set.members.has(each.element))
+  claim deepest.calls.size == 1
+  claim before deepest(size, halvings, limit, _) {
+    size == set.stated_size and halvings == old union.halvings and limit == old union.capacity + 1
+  }
+
+  claim if succeeds {
+    any overlap.draw_fresh<Int, AnySet> returned fresh {
+      offered = outside + fresh
+      (any deepest returned depths { depths == fresh.map(each => each.depth) })
+        and union.held == offered.filter(each => each.depth >= union.halvings)
+        and if union.halvings > old union.halvings {
+          offered.count(each => each.depth >= union.halvings - 1) > union.capacity
+        }
+    }
+  }
+
+  union.add(set)
+}
+
+// Only `draw_another` can refuse a set, and it's told the set's own size.
 pub fn add_any_set(edit union: Estimator<Int>, set: AnySet) fails BadSet {
   claim if fails problem { draw_another failed problem }
   claim before draw_another(size: stated) { stated == set.stated_size }
