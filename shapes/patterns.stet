@@ -1,19 +1,32 @@
 // Bit patterns such as 10??1, each of which stands for all the strings of bits that match it.
 
+part proofs/patterns
+
 import big { Nat }
 import random { Rng }
 import ../sampling/sets { ImplicitSet }
 
 // A string of bits. Position 0 is the first that's written, and the lowest bit of the first word.
-// The rest of the last word is 0, or one string could be counted as several.
 pub type Bits { pub readonly width: Size, words: List<u64> } where words.size == width.ceil_div(64)
+  // The rest of the last word is 0, or one string could be counted as several.
+  claim every position in @width..64 * @words.size { not bit_at(@words, position) }
 
 Bits is Equal
 
 Bits is Shown {
   fn text(self) -> Text {
+    claim result.size == @width
+    claim every position, bit in @list() {
+      result[position] == if bit { '1' } else { '0' }
+    }
+
     var digits = ""
     for position in 0..@width {
+      invariant digits.size == position
+      invariant every done in 0..position {
+        digits[done] == if bit_at(@words, done) { '1' } else { '0' }
+      }
+
       digits.push(if @is_set(position) { '1' } else { '0' })
     }
 
@@ -22,10 +35,14 @@ Bits is Shown {
 }
 
 pub fn Bits.new(bits: [Bool]) -> Bits {
-  claim result.width == bits.size
+  claim result.width == bits.size and result.list() == bits
 
   var words = List.filled(bits.size.ceil_div(64), u64(0))
+  proof zero_has_no_bits()
   for position, bit in bits {
+    invariant every at in 0..64 * words.size { bit_at(words, at) == (at < position and bits[at]) }
+
+    proof set_bit_if(words[position / 64], position % 64, true)
     if bit { words[position / 64] |= u64(1) << (position % 64) }
   }
 
@@ -35,8 +52,36 @@ pub fn Bits.new(bits: [Bool]) -> Bits {
 // Says whether the bit at a position is 1.
 pub fn Bits.is_set(self, position: Int) -> Bool {
   require 0 <= position < @width
+  claim result == @list()[position]
 
   (@words[position / 64] >> (position % 64)) & 1 == 1
+}
+
+// The bits that a string stands for.
+spec fn Bits.list(self) -> [Bool] {
+  claim result.size == @width
+  claim every position in 0..@width { result[position] == bit_at(@words, position) }
+
+  range_list(0, @width).map(position => bit_at(@words, position))
+}
+
+spec fn bit_at(words: [u64], position: Int) -> Bool {
+  0 <= position < 64 * words.size and has_bit(words[position / 64], position % 64)
+}
+
+// Each string of bits has just one form, so the sample can't hold it twice.
+pub proof fn has_one_form(a: Bits, b: Bits) {
+  claim (a == b) == (a.list() == b.list())
+
+  if a.list() == b.list() {
+    prove every at in 0..a.words.size { a.words[at] == b.words[at] } by {
+      prove every k in 0..64 { has_bit(a.words[at], k) == has_bit(b.words[at], k) } by {
+        prove bit_at(a.words, 64 * at + k) == bit_at(b.words, 64 * at + k)
+      }
+
+      same_bits(a.words[at], b.words[at])
+    }
+  }
 }
 
 // `free` marks the positions that may be either, and `ones` marks those that have to be 1.
@@ -93,6 +138,7 @@ pub Pattern is ImplicitSet {
     for at, ones in @ones.words {
       word = ones | (rng.next() & @free.words[at])
       prove agrees(word, ones, @free.words[at]) by bits
+      proof bits_of_draw(word, ones, @free.words[at])
       words.push(word)
     }
 
