@@ -87,6 +87,21 @@ pub proof fn has_one_form(a: Bits, b: Bits) {
 // `free` marks the positions that may be either, and `ones` marks those that have to be 1.
 pub type Pattern { free: Bits, ones: Bits } where free.width == ones.width
 
+// What each bit has to be, or none where it may be either.
+spec fn Pattern.wanted(self) -> [Bool?] {
+  claim result.size == @ones.width
+  claim every position in 0..@ones.width {
+    result[position]
+      == if bit_at(@free.words, position) { none } else { some(bit_at(@ones.words, position)) }
+  }
+
+  range_list(0, @ones.width).map(position => if bit_at(@free.words, position) {
+    none
+  } else {
+    some(bit_at(@ones.words, position))
+  })
+}
+
 // A character that has no meaning in a pattern. `position` counts from 0.
 pub data BadPattern { position: Int }
 
@@ -96,11 +111,20 @@ BadPattern is Shown {
 
 // Makes a pattern from what each bit has to be, or none where it may be either.
 pub fn Pattern.new(bits: [Bool?]) -> Pattern {
+  claim result.wanted() == bits
+
   Pattern { free: Bits(bits.map(bit => bit is none)), ones: Bits(bits.map(bit => bit == true)) }
 }
 
 // Reads a pattern such as "10??1". A bit that may be either is written ?, *, x or X.
 pub fn Pattern.parse(text: Str) -> Pattern fails BadPattern {
+  claim fails == text.bytes.any(symbol => not is_symbol(symbol))
+  claim if fails BadPattern { position } {
+    text.bytes.find_where(symbol => not is_symbol(symbol)) == position
+  }
+
+  claim if succeeds { result.wanted() == text.bytes.map(symbol => meaning(symbol)) }
+
   var bits = List<Bool?>()
   for position, symbol in text.bytes {
     bits.push(match symbol {
@@ -114,14 +138,25 @@ pub fn Pattern.parse(text: Str) -> Pattern fails BadPattern {
   Pattern(bits)
 }
 
+spec fn is_symbol(symbol: u8) -> Bool { symbol is '0' | '1' | '?' | '*' | 'x' | 'X' }
+
+spec fn meaning(symbol: u8) -> Bool? {
+  if symbol is '0' | '1' { some(symbol == '1') } else { none }
+}
+
 pub Pattern is ImplicitSet {
   fn size(self) -> Nat {
+    claim result.value() == big.power(2, @wanted().count(bit => bit is none))
+
+    proof ones_in_words(@free.words, @free.words.size)
+    proof free_positions(self, 64 * @free.words.size)
     Nat.from_u64(1).shl(@free.words.sum(word => word.count_ones()))
   }
 
   fn has(self, bits: Bits) -> Bool {
-    claim result == @matches(bits)
+    claim result == matches(bits.list(), @wanted())
 
+    proof words_match(self, bits)
     if bits.width != @ones.width { return false }
     for at, word in bits.words {
       if word | @free.words[at] != @ones.words[at] | @free.words[at] { return false }
@@ -131,24 +166,24 @@ pub Pattern is ImplicitSet {
   }
 
   fn draw(self, edit rng: Rng) -> Bits {
-    claim @matches(result)
+    claim matches(result.list(), @wanted())
 
     var words = List<u64>()
     words.reserve(@ones.words.size)
     for at, ones in @ones.words {
       word = ones | (rng.next() & @free.words[at])
       prove agrees(word, ones, @free.words[at]) by bits
-      proof bits_of_draw(word, ones, @free.words[at])
+      proof agrees_bit_by_bit(word, ones, @free.words[at])
       words.push(word)
     }
 
-    Bits { width: @ones.width, words }
+    bits = Bits { width: @ones.width, words }
+    proof words_match(self, bits)
+    bits
   }
 }
 
-spec fn Pattern.matches(self, bits: Bits) -> Bool {
-  bits.width == @ones.width
-    and every at, word in bits.words { agrees(word, @ones.words[at], @free.words[at]) }
+spec fn matches(bits: [Bool], wanted: [Bool?]) -> Bool {
+  bits.size == wanted.size
+    and every position, bit in wanted { bit is none or bit == bits[position] }
 }
-
-spec fn agrees(word: u64, ones: u64, free: u64) -> Bool { (word ^ ones) & ~free == 0 }

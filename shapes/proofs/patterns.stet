@@ -7,7 +7,97 @@ proof fn same_bits(a: u64, b: u64) {
   claim a == b by bits
 }
 
-proof fn bits_of_draw(word: u64, ones: u64, free: u64) {
+spec fn Pattern.agrees_with(self, bits: Bits) -> Bool {
+  bits.width == @ones.width
+    and every at, word in bits.words { agrees(word, @ones.words[at], @free.words[at]) }
+}
+
+spec fn agrees(word: u64, ones: u64, free: u64) -> Bool { (word ^ ones) & ~free == 0 }
+
+proof fn agrees_bit_by_bit(word: u64, ones: u64, free: u64) {
   claim agrees(word, ones, free)
     == every k in 0..64 { has_bit(free, k) or has_bit(word, k) == has_bit(ones, k) } by bits
+}
+
+proof fn words_match(pattern: Pattern, bits: Bits) {
+  claim pattern.agrees_with(bits) == matches(bits.list(), pattern.wanted())
+
+  spec ones = pattern.ones.words
+  spec free = pattern.free.words
+  if pattern.agrees_with(bits) {
+    prove every position in 0..bits.width {
+      bit_at(free, position) or bit_at(bits.words, position) == bit_at(ones, position)
+    } by {
+      agrees_bit_by_bit(bits.words[position / 64], ones[position / 64], free[position / 64])
+    }
+  }
+
+  if matches(bits.list(), pattern.wanted()) {
+    prove every at in 0..ones.size { agrees(bits.words[at], ones[at], free[at]) } by {
+      prove every k in 0..64 {
+        has_bit(free[at], k) or has_bit(bits.words[at], k) == has_bit(ones[at], k)
+      } by {
+        spec position = 64 * at + k
+        prove if position < bits.width {
+          pattern.wanted()[position] is none or pattern.wanted()[position] == bits.list()[position]
+        }
+
+        prove bit_at(free, position) or bit_at(bits.words, position) == bit_at(ones, position)
+      }
+
+      agrees_bit_by_bit(bits.words[at], ones[at], free[at])
+    }
+  }
+}
+
+// How many of the first `count` positions are 1.
+spec fn ones_before(words: [u64], count: Int) -> Int {
+  if count <= 0 {
+    0
+  } else {
+    ones_before(words, count - 1) + Int(bit_at(words, count - 1))
+  }
+}
+
+spec fn low_ones(word: u64, count: Int) -> Int {
+  if count <= 0 {
+    0
+  } else if count >= 64 {
+    word.count_ones()
+  } else {
+    (word & ((u64(1) << count) - 1)).count_ones()
+  }
+}
+
+proof fn one_more_bit(word: u64, k: Int) {
+  require 0 <= k < 64
+  claim low_ones(word, k + 1) == low_ones(word, k) + Int(has_bit(word, k)) by bits
+}
+
+proof fn ones_in_word(words: [u64], at: Int, k: Int) {
+  require 0 <= at < words.size, 0 <= k <= 64
+  claim ones_before(words, 64 * at + k) == ones_before(words, 64 * at) + low_ones(words[at], k)
+
+  if k > 0 {
+    ones_in_word(words, at, k - 1)
+    one_more_bit(words[at], k - 1)
+  }
+}
+
+proof fn ones_in_words(words: [u64], count: Int) {
+  require 0 <= count <= words.size
+  claim words[..count].sum(word => word.count_ones()) == ones_before(words, 64 * count)
+
+  if count > 0 {
+    ones_in_words(words, count - 1)
+    ones_in_word(words, count - 1, 64)
+  }
+}
+
+proof fn free_positions(pattern: Pattern, count: Int) {
+  require 0 <= count <= 64 * pattern.free.words.size
+  claim ones_before(pattern.free.words, count)
+    == pattern.wanted()[..min(count, pattern.free.width)].count(bit => bit is none)
+
+  if count > 0 { free_positions(pattern, count - 1) }
 }
