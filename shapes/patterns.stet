@@ -187,3 +187,18 @@ spec fn matches(bits: [Bool], wanted: [Bool?]) -> Bool {
   bits.size == wanted.size
     and every position, bit in wanted { bit is none or bit == bits[position] }
 }
+
+// A pattern's size is true: it's the length of a list that has each of its strings once.
+pub proof fn size_is_true(pattern: Pattern, bits: Bits) {
+  spec strings = strings_of(pattern.wanted())
+  claim strings.size == pattern.size().value() and strings.all_distinct(string => string)
+  claim strings.has(bits.list()) == pattern.has(bits)
+  claim every string in strings { matches(string, pattern.wanted()) }
+
+  strings_are_counted(pattern.wanted())
+  strings_are_distinct(pattern.wanted())
+  strings_match(pattern.wanted(), bits.list())
+  prove every string in strings { matches(string, pattern.wanted()) } by {
+    strings_match(pattern.wanted(), string)
+  }
+}

@@ -101,3 +101,53 @@ proof fn free_positions(pattern: Pattern, count: Int) {
 
   if count > 0 { free_positions(pattern, count - 1) }
 }
+
+// Lists the strings that match.
+spec fn strings_of(wanted: [Bool?]) -> List<List<Bool>> {
+  if wanted.size == 0 { return [[]] }
+  shorter = strings_of(wanted[..wanted.size - 1])
+  match wanted[wanted.size - 1] {
+    some(bit) => ending_in(bit, shorter)
+    none => ending_in(false, shorter) + ending_in(true, shorter)
+  }
+}
+
+spec fn ending_in(bit: Bool, strings: [List<Bool>]) -> List<List<Bool>> {
+  strings.map(string => string + [bit])
+}
+
+proof fn ends_in(bit: Bool, strings: [List<Bool>], string: [Bool]) {
+  claim ending_in(bit, strings).has(string)
+    == (string.size > 0
+      and string[string.size - 1] == bit
+      and strings.has(string[..string.size - 1]))
+
+  if string.size > 0 {
+    prove string == string[..string.size - 1] + [string[string.size - 1]]
+  }
+}
+
+proof fn strings_are_counted(wanted: [Bool?]) {
+  claim strings_of(wanted).size == big.power(2, wanted.count(bit => bit is none))
+
+  if wanted.size > 0 { strings_are_counted(wanted[..wanted.size - 1]) }
+}
+
+proof fn strings_are_distinct(wanted: [Bool?]) {
+  claim strings_of(wanted).all_distinct(string => string)
+
+  if wanted.size > 0 { strings_are_distinct(wanted[..wanted.size - 1]) }
+}
+
+proof fn strings_match(wanted: [Bool?], string: [Bool]) {
+  claim strings_of(wanted).has(string) == matches(string, wanted)
+
+  if wanted.size > 0 {
+    spec shorter = strings_of(wanted[..wanted.size - 1])
+    ends_in(false, shorter, string)
+    ends_in(true, shorter, string)
+    if string.size > 0 {
+      strings_match(wanted[..wanted.size - 1], string[..string.size - 1])
+    }
+  }
+}
