@@ -43,3 +43,32 @@ test "a huge set's count follows Poisson's law, on both sides of the scaling" {
   probabilities = [1.0, 3.0, 4.5, 4.5, 3.375, 2.025, 1.0125].map(term => term * (-3.0).exp())
   expect_counts(Nat.from_u64(3).shl(halvings), halvings, probabilities)
 }
+
+test "a large sample's count is as far from its mean as chance allows, and no further" {
+  // The count is binomial, with the mean 50,000.
+  halvings = each(1, 3, 40, 200)
+  var rng = random.new(7)
+  count = deepest(Nat.from_u64(50_000).shl(halvings), halvings, 100_000, edit rng).size
+  expect F64(count).is_near(50_000.0, 4.5 * (50_000.0 * (1.0 - 1.0.ldexp(-halvings))).sqrt())
+}
+
+test "one element survives k halvings once in 2^k times, even where that's rare" {
+  var rng = random.new(7), survivors = [0; 13]
+  for _ in 0..200_000 {
+    depth = deepest(Nat.from_u64(1), 0, 1, edit rng)[0]
+    for halvings in 0..=min(depth, 12) { survivors[halvings] += 1 }
+  }
+
+  for halvings, count in survivors {
+    expected = 200_000.0.ldexp(-halvings)
+    expect F64(count).is_near(expected, 4.5 * expected.sqrt())
+  }
+}
+
+test "doubling a huge set adds 1 to each depth" (seed: Int) {
+  doublings = each(1, 27, 28, 29, 1_000_000)
+  size = Nat.from_u64(0xdead_beef).shl(68)
+  var first = random.new(seed), second = random.new(seed)
+  expect deepest(size.shl(doublings), 0, 20, edit first)
+    == deepest(size, 0, 20, edit second).map(depth => depth + doublings)
+}

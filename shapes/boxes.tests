@@ -50,3 +50,23 @@ test "each quarter of a very wide side is drawn equally often" {
 
   expect tally.all(count => 875 <= count <= 1125)
 }
+
+test "every coordinate of a long side comes up" {
+  var rng = random.new(1), drawn = Set<Point>()
+  box = GridBox([(-1000, 1000)])
+  for _ in 0..50_000 { drawn.put(box.draw(edit rng)) }
+  expect drawn.size == 2001
+}
+
+test "each bit of a wide side's coordinate is 1 half of the time" {
+  (low, high, width) =
+    each((0, (1 << 62) - 1, 62), (0, Int.max_value(), 63), (Int.min_value(), Int.max_value(), 64))
+  var rng = random.new(1), ones = List.filled(width, 0)
+  box = GridBox([(low, high)])
+  for _ in 0..1000 {
+    coordinate = box.draw(edit rng)[0]
+    for bit in 0..width { ones[bit] += (coordinate >> bit) & 1 }
+  }
+
+  expect ones.all(count => 429 <= count <= 571)
+}

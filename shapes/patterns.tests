@@ -44,3 +44,16 @@ test "each string is drawn equally often, even with free bits a word apart" {
   for _ in 0..8000 { tally.increment(pattern.draw(edit rng)) }
   expect tally.size == 8 and tally.all((_, count) => 870 <= count <= 1130)
 }
+
+test "each free bit of a wide pattern is 1 half of the time, whatever another is" {
+  var rng = random.new(1)
+  pattern = Pattern.parse("?".repeat(200))
+  drawn = List.filled_by(1000, _ => pattern.draw(edit rng))
+  for position in 0..200 {
+    expect 429 <= drawn.count(bits => bits.is_set(position)) <= 571
+    for gap in [1, 32, 64, 128] {
+      other = (position + gap) % 200
+      expect 429 <= drawn.count(bits => bits.is_set(position) == bits.is_set(other)) <= 571
+    }
+  }
+}
