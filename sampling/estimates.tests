@@ -12,6 +12,17 @@ test "an empty sample doesn't claim that the union is empty" {
   expect from_sample(0, 10, 1, 0.95) == rough(0, 0, 8974)
 }
 
+test "a low end of under one held element is 0, which the range's confidence relies on" {
+  lows = List.filled_by(8, count => from_sample(count, 10, 1, 0.95).low)
+  expect lows == [0, 0, 0, 0, 0, 0, 1129, 1599].map(low => nat(u64(low)))
+}
+
+test "scaling a range's end loses nothing" {
+  halvings = each(52, 64, 100_000)
+  expect scaled(1.0.nextafter(2.0), halvings) == nat((1 << 52) + 1).shl(halvings - 52)
+  expect scaled(2.9, 1) == nat(5)
+}
+
 test "more confidence gives a wider range, up to the very ends of the scale" {
   levels = [F64.smallest_normal(), 0.5, 0.95, 0.999, 1.0.nextafter(0.0)]
   at = each(1..5)
@@ -68,4 +79,33 @@ test shortened {
 test "an estimate is shown with its range, and an exact size in full" {
   expect "{rough(2_879_999, 3_072_000, 3_270_001)}" == "about 3.07e6 (2.87e6 to 3.28e6)"
   expect "{exactly(nat(123_456_789))}" == "exactly 123456789"
+}
+
+// Reads a number such as "3.07e6", and also returns what its last digit is worth.
+fn read_shortened(text: Str) -> (i128, i128) {
+  (digits, exponent) = text.cut('e')
+  places = (exponent else "2").to_int() else panic("an exponent is a number")
+  unit = i128(Int(10).pow(places - 2))
+  (i128(digits.replace(".", "").to_int() else panic("these are digits")) * unit, unit)
+}
+
+test "a shown range is never narrower than it is, or a whole digit wider" (
+  leading: u16,
+  zeros: u8,
+  last: u8,
+) {
+  // A digit that follows a run of zeros is the easiest to overlook.
+  n = u64(leading) * u64(10).pow(zeros % 15) + u64(last)
+  ["about", size, low, "to", high] = "{rough(n, n, n)}"
+      .replace("(", "")
+      .replace(")", "")
+      .words()
+      .list() else {
+    panic("an estimate has five words")
+  }
+
+  (shown_low, unit) = read_shortened(low)
+  expect 0 <= i128(n) - shown_low < unit
+  expect 0 <= read_shortened(high).0 - i128(n) < unit
+  expect 2 * (read_shortened(size).0 - i128(n)).abs() <= unit
 }
