@@ -85,7 +85,7 @@ pub fn draw_another<S: ImplicitSet>(
 // A new element takes 1 + found / (size - found) draws on average, which is rounded up here.
 fn draws_allowed(size: Nat, found: Size) -> Int {
   proved require found < size.value()
-  claim result > 0 and result * (size.value() - found) >= 64 * size.value()
+  claim result > 0 and 64 * size.value() <= result * (size.value() - found) <= 128 * size.value()
 
   small_size = size.to_u64() else return 2 * patience  // `found` is far less than half of it.
   patience * (2 + Int(u64(found) / (small_size - u64(found))))
