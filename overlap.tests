@@ -236,6 +236,14 @@ test "examples are different held elements, as many as there are" (seed: Int, co
   expect examples.all(element => union.elements().has(element))
 }
 
+test "examples stay the same until the next add, and asking changes nothing later" (seed: Int) {
+  var union = estimator_of([span(0, 1000)], 20, seed)
+  expect union.examples(5) == union.examples(5)
+
+  union.add(span(500, 1000))
+  expect union.held == estimator_of([span(0, 1000), span(500, 1000)], 20, seed).held
+}
+
 test "an example is as likely to come from any part of the union" {
   capacity = each(20, 40)
   var tally = List.filled(40, 0)

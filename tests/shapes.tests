@@ -65,3 +65,27 @@ test "a union can be larger than any float" {
   expect holds(union.estimate(), Nat.from_u64(1024 - 243).shl(1990))
   expect union.sample_size() > 400
 }
+
+test "strings of different widths, and points of different dimensions, are counted apart" {
+  var strings = Estimator<Bits>.new(100, 1)
+  for text in ["", "0", "?", "0?", "0".repeat(64), "0".repeat(65)] {
+    strings.add(Pattern.parse(text))
+  }
+
+  expect "{strings.estimate()}" == "exactly 7"
+
+  var points = Estimator<Point>.new(100, 1)
+  for dimensions in 0..4 { points.add(GridBox(List.filled(dimensions, (0, 1)))) }
+  expect "{points.estimate()}" == "exactly 15"
+}
+
+test "overlapping patterns of any width are counted exactly" (seed: Int) {
+  // Each frees both ends of a string of ones, and one bit between them.
+  width = each(5, 63, 64, 65, 128, 129)
+  var union = Estimator<Bits>.new(4 * (width - 1), seed)
+  for between in 1..width - 1 {
+    union.add(Pattern.parse("?{"1".repeat(between - 1)}?{"1".repeat(width - 2 - between)}?"))
+  }
+
+  expect "{union.estimate()}" == "exactly {4 * (width - 1)}"
+}
