@@ -1,5 +1,6 @@
-// This file is only here for its proofs, which are about whole streams. Generic code is proved for
-// the types that it's used with, so these use one that can stand for any set, honest or not.
+// This file is only here for its proofs, which are about whole streams and the calls that `add`
+// makes. Generic code is proved for the types that it's used with, so most of these use one that
+// can stand for any set, honest or not.
 
 import big { Nat }
 import random { Rng }
@@ -147,6 +148,7 @@ fn add_all(sets: [AnySet], capacity: Capacity, seed: Int) -> (Estimator<Int>, Li
 
   var union = Estimator<Int>.new(capacity, seed), accepted = List<AnySet>()
   for set in sets {
+    // A refusal keeps this true, since it changes neither the sample nor the accepted sets.
     invariant union.capacity == capacity and follows(union, accepted)
 
     add_to(edit union, set, accepted) catch _ { continue }

@@ -22,11 +22,6 @@ Bits is Shown {
 
     var digits = ""
     for position in 0..@width {
-      invariant digits.size == position
-      invariant every done in 0..position {
-        digits[done] == if bit_at(@words, done) { '1' } else { '0' }
-      }
-
       digits.push(if @is_set(position) { '1' } else { '0' })
     }
 
@@ -38,11 +33,9 @@ pub fn Bits.new(bits: [Bool]) -> Bits {
   claim result.width == bits.size and result.list() == bits
 
   var words = List.filled(bits.size.ceil_div(64), u64(0))
-  proof zero_has_no_bits()
   for position, bit in bits {
     invariant every at in 0..64 * words.size { bit_at(words, at) == (at < position and bits[at]) }
 
-    proof set_bit_if(words[position / 64], position % 64, true)
     if bit { words[position / 64] |= u64(1) << (position % 64) }
   }
 
@@ -75,10 +68,6 @@ pub proof fn has_one_form(a: Bits, b: Bits) {
 
   if a.list() == b.list() {
     prove every at in 0..a.words.size { a.words[at] == b.words[at] } by {
-      prove every k in 0..64 { has_bit(a.words[at], k) == has_bit(b.words[at], k) } by {
-        prove bit_at(a.words, 64 * at + k) == bit_at(b.words, 64 * at + k)
-      }
-
       same_bits(a.words[at], b.words[at])
     }
   }
@@ -173,7 +162,6 @@ pub Pattern is ImplicitSet {
     for at, ones in @ones.words {
       word = ones | (rng.next() & @free.words[at])
       prove agrees(word, ones, @free.words[at]) by bits
-      proof agrees_bit_by_bit(word, ones, @free.words[at])
       words.push(word)
     }
 
@@ -197,7 +185,6 @@ pub proof fn size_is_true(pattern: Pattern, bits: Bits) {
 
   strings_are_counted(pattern.wanted())
   strings_are_distinct(pattern.wanted())
-  strings_match(pattern.wanted(), bits.list())
   prove every string in strings { matches(string, pattern.wanted()) } by {
     strings_match(pattern.wanted(), string)
   }

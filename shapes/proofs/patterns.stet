@@ -1,4 +1,4 @@
-// Lemmas that relate a pattern's words to its single bits.
+// Lemmas that relate a pattern's words to its single bits, and count the strings that match it.
 
 part of patterns
 
@@ -14,11 +14,6 @@ spec fn Pattern.agrees_with(self, bits: Bits) -> Bool {
 
 spec fn agrees(word: u64, ones: u64, free: u64) -> Bool { (word ^ ones) & ~free == 0 }
 
-proof fn agrees_bit_by_bit(word: u64, ones: u64, free: u64) {
-  claim agrees(word, ones, free)
-    == every k in 0..64 { has_bit(free, k) or has_bit(word, k) == has_bit(ones, k) } by bits
-}
-
 proof fn words_match(pattern: Pattern, bits: Bits) {
   claim pattern.agrees_with(bits) == matches(bits.list(), pattern.wanted())
 
@@ -27,25 +22,6 @@ proof fn words_match(pattern: Pattern, bits: Bits) {
   if pattern.agrees_with(bits) {
     prove every position in 0..bits.width {
       bit_at(free, position) or bit_at(bits.words, position) == bit_at(ones, position)
-    } by {
-      agrees_bit_by_bit(bits.words[position / 64], ones[position / 64], free[position / 64])
-    }
-  }
-
-  if matches(bits.list(), pattern.wanted()) {
-    prove every at in 0..ones.size { agrees(bits.words[at], ones[at], free[at]) } by {
-      prove every k in 0..64 {
-        has_bit(free[at], k) or has_bit(bits.words[at], k) == has_bit(ones[at], k)
-      } by {
-        spec position = 64 * at + k
-        prove if position < bits.width {
-          pattern.wanted()[position] is none or pattern.wanted()[position] == bits.list()[position]
-        }
-
-        prove bit_at(free, position) or bit_at(bits.words, position) == bit_at(ones, position)
-      }
-
-      agrees_bit_by_bit(bits.words[at], ones[at], free[at])
     }
   }
 }
@@ -59,6 +35,7 @@ spec fn ones_before(words: [u64], count: Int) -> Int {
   }
 }
 
+// How many of a word's lowest `count` bits are 1.
 spec fn low_ones(word: u64, count: Int) -> Int {
   if count <= 0 {
     0
@@ -116,17 +93,6 @@ spec fn ending_in(bit: Bool, strings: [List<Bool>]) -> List<List<Bool>> {
   strings.map(string => string + [bit])
 }
 
-proof fn ends_in(bit: Bool, strings: [List<Bool>], string: [Bool]) {
-  claim ending_in(bit, strings).has(string)
-    == (string.size > 0
-      and string[string.size - 1] == bit
-      and strings.has(string[..string.size - 1]))
-
-  if string.size > 0 {
-    prove string == string[..string.size - 1] + [string[string.size - 1]]
-  }
-}
-
 proof fn strings_are_counted(wanted: [Bool?]) {
   claim strings_of(wanted).size == big.power(2, wanted.count(bit => bit is none))
 
@@ -142,12 +108,7 @@ proof fn strings_are_distinct(wanted: [Bool?]) {
 proof fn strings_match(wanted: [Bool?], string: [Bool]) {
   claim strings_of(wanted).has(string) == matches(string, wanted)
 
-  if wanted.size > 0 {
-    spec shorter = strings_of(wanted[..wanted.size - 1])
-    ends_in(false, shorter, string)
-    ends_in(true, shorter, string)
-    if string.size > 0 {
-      strings_match(wanted[..wanted.size - 1], string[..string.size - 1])
-    }
+  if wanted.size > 0 and string.size > 0 {
+    strings_match(wanted[..wanted.size - 1], string[..string.size - 1])
   }
 }
