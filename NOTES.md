@@ -5,13 +5,15 @@
 - **What if a set's three answers disagree?** The spec assumes that they don't. A set is refused if it draws an element that it doesn't have, or can't come up with as many elements as its size promises. A size that's too small, or a draw that favors some elements, gives a wrong estimate.
 
 ## Rules that must always hold
-1. While the union fits in the sample, its size is exact.
+1. While the union fits in the sample, its size is exact, even if some sets were refused on the way.
 2. Every held element belongs to some set that was seen, and none is held twice.
 3. The sample never outgrows its capacity, and its rate drops only when it would overflow.
 4. No set is needed again after it has been added.
 5. An element that many sets cover counts no more than one that a single set covers.
 6. The error range holds the true size at least as often as it says.
 7. A set that's refused leaves the sample and the estimate as they were.
+8. A set is only refused for what it drew, so an honest one is accepted but for a chance below e^-64 for each element drawn.
+9. A box or a pattern states its true size, and each of its elements has just one form.
 
 ## Other rules
 - Points with different numbers of dimensions are different elements, and so are strings of bits with different widths. One estimator may hold a mix.

@@ -69,19 +69,35 @@ The range is cautious, and the real error is usually under a third of that. Its 
 Each `add` tests every held element once, and draws up to `capacity` + 1 new ones. With a capacity of 10,000, 100,000 boxes or 200-bit patterns take about 2 seconds. A set that's sampled in full has to be drawn until each of its n elements has come up, which takes about n ln n draws.
 
 ## What's proved
-- While the union fits in the sample, its size is exact and the rate hasn't dropped. No size is called exact unless it's right. Both assume that the sets state their true sizes, and that none was refused.
-- Every example belongs to a set that was given, and none comes twice, whatever the sets answer. The same goes for every held element.
-- After each `add`, the sample is within its capacity. The rate never rises, and only drops if the set and the held elements outside it are too many to hold. Thinning stops at the first rate at which the drawn sample fits.
-- A refused set changes nothing but the random generator.
-- An estimate is inside its own range.
-- A box has just the points between its sides, its size is the product of its sides' lengths, and it only draws its own points. A pattern only draws strings that pass its test.
-- No index or arithmetic in the package goes out of range. A few stated assumptions, such as that 128 bits fit in a float, are checked at run time.
+**The union.** A stream may go on after a refused set, and the union is that of the accepted ones.
+- While the union fits in the sample, its size is exact, the rate hasn't dropped, and `examples` can give all of it. No size is called exact unless it's right. These assume that the accepted sets state their true sizes.
+- Every example belongs to a set that was accepted, and none comes twice, whatever the sets answer. The same goes for every held element.
+- After each `add`, the sample is within its capacity. The rate never rises. It drops just as far as it must for the set's fresh samples and the held elements outside the set to fit, and those that survive that many halvings are all kept.
 
-The laws about whole streams are in proved.stet, for arbitrary sets of Ints. The claims about one `add` are also proved for boxes, patterns and the demo's discs. No set can be needed again, since an Estimator has nowhere to keep one.
+**The estimate.**
+- Once the rate has dropped, the estimate is the sample's size times 2^halvings. Its range is the one worked out for that sample, the capacity and the caller's confidence. The formula for the range is only tested.
+- Both are then cut to what's certain: above the capacity, no less than the largest set, and no more than the sum of the sets. That never cuts off a size within those limits, and the estimate stays inside its range.
+
+**Refusals.**
+- A set is only refused if it drew an element that it doesn't have, or drew nothing but repeats for 64 times as long as a new element should take. It's given at most 128 times as long.
+- A box or a pattern is never refused for the first reason. A set of one element that draws it is never refused at all, and nor is an empty one.
+- A refused set changes nothing but the random generator.
+
+**Boxes and patterns.**
+- A box has just the points between its sides, its size is the product of its sides' lengths, and it only draws its own points.
+- `Pattern.parse` reads each character as this page says, and fails only at the first that has no meaning.
+- A pattern has just the strings that match it bit by bit, its size is the number of those, and it only draws those.
+- `Bits` keeps and prints the bits that it was given, and two are equal just when their bits are.
+
+No index or arithmetic in the package goes out of range. A few stated assumptions, such as that 128 bits fit in a float, are checked at run time, and so is the position that's given to `is_set`. No set can be needed again, since an Estimator has nowhere to keep one.
+
+**Where the proofs stop.** They're about calls that return, and a draw from a box side of 2^63 or more points isn't proved to. The laws about whole streams, how far the rate drops and when a set is refused are in proved.stet, for arbitrary sets of Ints. The claims on `add` itself are also proved for boxes, patterns and the demo's discs. test/importer.sh checks that another program can add the package and prove it with a set of its own.
 
 ## What's only tested
-Everything about chance is only tested, and so is how a pattern is read, packed into words and sized.
+Everything about chance is only tested.
 - An element that many sets cover counts no more than any other. The tests compare the sample with a plain version that tosses a coin for every element.
 - Estimates are centered on the truth, and ranges hold it as often as they say. The argument for the range is in sampling/estimates.stet.
 - Boxes, patterns and `examples` choose evenly.
-- An honest set isn't refused. By design, the chance is below e^-64 for each element that's drawn.
+- An honest set doesn't repeat itself for long enough to be refused. If it draws evenly, the proved number of tries puts that chance below e^-64 for each element that's drawn.
+
+So are the default confidence of 95%, and how an estimate is rounded when it's printed.
