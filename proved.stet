@@ -117,6 +117,9 @@ pub fn draw_from_any_set(set: AnySet, size: Nat, drawn: Set<Int>, edit rng: Rng)
       and every AnySet.draw returned element { drawn.has(element) }
   }
 
+  // A set that only repeats itself can't keep us waiting.
+  claim AnySet.draw.calls.size * (size.value() - drawn.size) <= 128 * size.value()
+
   draw_another(set, size, drawn, edit rng)
 }
 
