@@ -53,6 +53,15 @@ test "a refused set changes nothing, and the stream can go on" (seed: Int) {
   expect union.sample_size() == 15
 }
 
+test "a set that's larger than it says doesn't wipe out what was counted" (seed: Int) {
+  capacity = each(100, 1000)
+  var union = estimator_of([span(0, 500), span(500, 500)], capacity, seed)
+  before = union.estimate()
+  liar = Liar { sized: span(0, each(0, 3)), tested: span(0, 1000), drawn: span(0, 1000) }
+  union.add(liar) catch _ {}
+  expect union.estimate() == before
+}
+
 type Offer = honest(Few, Few) | overstated(Few, Few) | stray(Few, Few)
 
 test "refused sets leave no trace, at any rate" (stream: List<Offer>, room: Few, seed: Int) {
