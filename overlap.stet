@@ -88,6 +88,16 @@ pub fn Estimator.add<Element: Key + Copy + Owned, S: ImplicitSet of Element>(edi
     outside.is_prefix_of(@held) and @held.size == outside.size + set.size().value()
   }
 
+  // Whatever size a set states, no element that was counted exactly is forgotten.
+  claim if @halvings == 0 {
+    every each in old @held { holds(@held, each.element) }
+  }
+
+  // At any rate, a set can't take the place of more elements than it says that it has.
+  claim if succeeds and has_no_repeats(old @held) {
+    old @held.size - outside.size <= set.size().value()
+  }
+
   // Only this can fail, so it comes before any change to the sample.
   size = set.size()
   fresh = draw_fresh(set, size, @halvings, @capacity, edit @rng)
@@ -233,6 +243,10 @@ pub fn Estimator.examples(self, count: Size) -> List<Element> {
 
 // Returns the number of elements in the sample.
 pub fn Estimator.sample_size(self) -> Size { @held.size }
+
+spec fn holds<Element: Key + Owned>(held: [Held<Element>], element: Element) -> Bool {
+  held.map(each => each.element).has(element)
+}
 
 internal spec fn has_no_repeats<Element: Key + Owned>(held: [Held<Element>]) -> Bool {
   held.all_distinct(each => each.element)

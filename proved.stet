@@ -57,11 +57,8 @@ pub fn estimate_of(
       and (if result.estimate.is_exact { result.estimate.size.value() == truth })
   }
 
-  // However the draws fall, the range keeps to what's certain.
-  claim if state_true_sizes(result.accepted) {
-    every set in result.accepted { set.stated_size.value() <= result.estimate.low.value() }
-  }
-
+  // However the draws fall, and whatever the sets answer, the range keeps to the stated sizes.
+  claim every set in result.accepted { set.stated_size.value() <= result.estimate.low.value() }
   claim result.estimate.high.value() <= result.accepted.sum(set => set.stated_size.value())
   claim if result.halvings > 0 { result.estimate.low.value() > capacity }
 
