@@ -53,7 +53,7 @@ fn main() {
 }
 ```
 
-The size has to be exact, and `draw` has to give each element the same chance. `add` refuses a set that it sees draw a non-member, or run out of new elements. It doesn't notice other wrong sizes or an uneven draw, and those give a wrong answer, even one that's called exact.
+The size has to be exact, and `draw` has to give each element the same chance. `add` refuses a set that it sees draw a non-member, run out of new elements, or have more of the drawn and held elements than its size. It doesn't notice other wrong sizes or an uneven draw, and those give a wrong answer, even one that's called exact.
 
 demo/main.stet uses all three kinds. Build it with `stet build demo/main.stet -o tmp/demo`, and run `tmp/demo`.
 
@@ -66,11 +66,12 @@ demo/main.stet uses all three kinds. Build it with `stet build demo/main.stet -o
 
 The range is cautious, and the real error is usually under a third of that. Its confidence holds for a stream of any length, provided that you don't choose the sets, or when to stop, by looking at the estimator's answers.
 
-Each `add` tests every held element once, and draws up to `capacity` + 1 new ones. With a capacity of 10,000, 100,000 boxes or 200-bit patterns take about 2 seconds. A set that's sampled in full has to be drawn until each of its n elements has come up, which takes about n ln n draws.
+Each `add` tests every held element once, or twice if the set is about as small as the sample or smaller, and draws up to `capacity` + 1 new ones. With a capacity of 10,000, 100,000 boxes or 200-bit patterns take about 2 seconds. A set that's sampled in full has to be drawn until each of its n elements has come up, which takes about n ln n draws.
 
 ## What's proved
 **The union.** A stream may go on after a refused set, and the union is that of the accepted ones.
 - While the union fits in the sample, its size is exact, the rate hasn't dropped, and `examples` can give all of it. No size is called exact unless it's right. These assume that the accepted sets state their true sizes.
+- Whatever size a set states, it replaces no more held elements than that, and until the rate drops, no held element is lost.
 - Every example belongs to a set that was accepted, and none comes twice, whatever the sets answer. The same goes for every held element.
 - After each `add`, the sample is within its capacity. The rate never rises. It drops just as far as it must for the set's fresh samples and the held elements outside the set to fit, and those that survive that many halvings are all kept.
 
@@ -79,8 +80,8 @@ Each `add` tests every held element once, and draws up to `capacity` + 1 new one
 - Both are then cut to what's certain: above the capacity, no less than the largest set, and no more than the sum of the sets. That never cuts off a size within those limits, and the estimate stays inside its range.
 
 **Refusals.**
-- A set is only refused if it drew an element that it doesn't have, or drew nothing but repeats for 64 times as long as a new element should take. It's given at most 128 times as long.
-- A box or a pattern is never refused for the first reason. A set of one element that draws it is never refused at all, and nor is an empty one.
+- A set is only refused if it drew an element that it doesn't have, was seen to have more elements than its size, or drew nothing but repeats for 64 times as long as a new element should take. It's given at most 128 times as long.
+- A box or a pattern is never refused for the first reason. A set of one element that says so and draws it is never refused at all, and nor is an empty one.
 - A refused set changes nothing but the random generator.
 
 **Boxes and patterns.**

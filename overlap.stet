@@ -100,7 +100,7 @@ pub fn Estimator.add<Element: Key + Copy + Owned, S: ImplicitSet of Element>(edi
 
   // Only this can fail, so it comes before any change to the sample.
   size = set.size()
-  fresh = draw_fresh(set, size, @halvings, @capacity, edit @rng)
+  fresh = draw_fresh(set, size, @held, @halvings, @capacity, edit @rng)
   replace_covered(edit @held, set, fresh)
   @halvings = thin(edit @held, @halvings, @capacity)
   @total_size = @total_size.add(size)
@@ -112,6 +112,7 @@ pub fn Estimator.add<Element: Key + Copy + Owned, S: ImplicitSet of Element>(edi
 fn draw_fresh<Element: Key + Copy + Owned, S: ImplicitSet of Element>(
   set: S,
   size: Nat,
+  held: [Held<Element>],
   halvings: Size,
   capacity: Capacity,
   edit rng: Rng,
@@ -124,10 +125,67 @@ fn draw_fresh<Element: Key + Copy + Owned, S: ImplicitSet of Element>(
   claim if succeeds { result.size <= size.value() }
   claim if succeeds and halvings == 0 { result.size == min(size.value(), capacity + 1) }
 
+  // The set has no more of the held elements than its size, and one that's drawn in full has no
+  // others.
+  claim if succeeds and has_no_repeats(held) {
+    held.count(each => set.has(each.element)) <= size.value()
+  }
+
+  claim if succeeds and result.size == size.value() {
+    every each in held {
+      if set.has(each.element) { holds(result, each.element) }
+    }
+  }
+
   depths = deepest(size, halvings, capacity + 1, edit rng)
-  elements = draw_distinct(set, size, depths.size, edit rng).into_list()
+  drawn = draw_distinct(set, size, depths.size, edit rng)
+
+  // A set that's larger than it says would take more out of the sample than it puts back. Only a
+  // small one can be found out, so the others are spared the search.
+  if size.to_u64() is some(small) and small < drawn.size + held.size {
+    if known_members(set, drawn, held).size > small { fail :too_many_elements }
+  }
+
+  elements = drawn.into_list()
   if elements.size != depths.size { panic("each depth gets an element") }
-  List.filled_by(depths.size, at => Held { element: elements[at], depth: depths[at] })
+  fresh = List.filled_by(depths.size, at => Held { element: elements[at], depth: depths[at] })
+  prove fresh.map(each => each.element) == elements
+  fresh
+}
+
+// Returns the elements that were drawn from a set, together with the held ones that it has.
+fn known_members<Element: Key + Copy + Owned, S: ImplicitSet of Element>(
+  set: S,
+  drawn: Set<Element>,
+  held: [Held<Element>],
+) -> Set<Element> {
+  claim every element in result { drawn.has(element) or set.has(element) }
+  claim if has_no_repeats(held) { held.count(each => set.has(each.element)) <= result.size }
+  claim if result.size <= drawn.size {
+    every each in held {
+      if set.has(each.element) { drawn.has(each.element) }
+    }
+  }
+
+  var known = copy drawn
+  for at, each in held {
+    invariant every earlier in held[..at] {
+      if set.has(earlier.element) { known.has(earlier.element) }
+    }
+
+    invariant known.size >= drawn.size
+    invariant if known.size == drawn.size {
+      every element in known { drawn.has(element) }
+    }
+
+    if set.has(each.element) { known.put(each.element) }
+  }
+
+  proof if has_no_repeats(held) {
+    pigeonhole(held.filter(each => set.has(each.element)), each => each.element, known.keys())
+  }
+
+  known
 }
 
 // Puts a set's fresh samples in place of the held ones that it covers. Keeping both would give an
@@ -146,6 +204,10 @@ fn replace_covered<S: ImplicitSet>(
     has_no_repeats(held)
   }
 
+  claim every each in old held {
+    if not set.has(each.element) or holds(old fresh, each.element) { holds(held, each.element) }
+  }
+
   held.retain(each => not set.has(each.element))
   held.append(fresh)
 }
@@ -161,7 +223,7 @@ fn thin<Element: Key + Owned>(
   claim held.size <= capacity and result >= halvings
   claim identical(held, (old held).filter(each => each.depth >= result))
   claim held.size <= old held.size and every each in held { each.depth >= result }
-  claim if result > halvings { old held.size > capacity }
+  claim if result > halvings { old held.size > capacity } else { identical(held, old held) }
   claim if has_no_repeats(old held) { has_no_repeats(held) }
 
   // With one halving fewer, it would have overflowed.

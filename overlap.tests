@@ -58,8 +58,27 @@ test "a set that's larger than it says doesn't wipe out what was counted" (seed:
   var union = estimator_of([span(0, 500), span(500, 500)], capacity, seed)
   before = union.estimate()
   liar = Liar { sized: span(0, each(0, 3)), tested: span(0, 1000), drawn: span(0, 1000) }
-  union.add(liar) catch _ {}
+  expect union.add(liar) fails :too_many_elements
   expect union.estimate() == before
+}
+
+test "a size that's short by one is found out once every element is held" (seed: Int, count: Few) {
+  whole = span(0, count + 1)
+  var union = estimator_of([whole], 25, seed)
+  expect union.add(Liar {
+    sized: span(0, count),
+    tested: whole,
+    drawn: whole,
+  }) fails :too_many_elements
+
+  expect union.add(whole) succeeds
+}
+
+test "drawn elements count against a set's size along with held ones" {
+  // The set has no more of the held elements than it says, but it draws others.
+  var union = estimator_of([span(0, 5)], 100, 1)
+  liar = Liar { sized: span(0, 5), tested: span(0, 10), drawn: span(5, 5) }
+  expect union.add(liar) fails :too_many_elements
 }
 
 type Offer = honest(Few, Few) | overstated(Few, Few) | stray(Few, Few)

@@ -92,15 +92,27 @@ pub fn sample_any_set(edit union: Estimator<Int>, set: AnySet) fails BadSet {
   union.add(set)
 }
 
-// Only `draw_another` can refuse a set, and it's told the set's own size.
+// A set is refused if it's seen to have more members than it says. Otherwise only `draw_another`
+// can refuse it, and that's told the set's own size.
 pub fn add_any_set(edit union: Estimator<Int>, set: AnySet) fails BadSet {
-  claim if fails problem { draw_another failed problem }
+  claim if fails :too_many_elements {
+    any overlap.known_members<Int, AnySet> returned known {
+      known.size > set.stated_size.value() and every element in known { set.members.has(element) }
+    }
+  }
+
+  claim if fails problem { problem == :too_many_elements or draw_another failed problem }
   claim before draw_another(size: stated) { stated == set.stated_size }
+
+  // An empty set is accepted, and isn't asked for an element that it couldn't give.
+  claim if set.stated_size.is_zero() and set.members.is_empty() {
+    succeeds and AnySet.draw never called
+  }
 
   union.add(set)
 }
 
-// A set is only refused for what it drew: an element that it doesn't have, or nothing but repeats
+// This only refuses a set for what it drew: an element that it doesn't have, or nothing but repeats
 // for 64 times as long as a new element should take, which is size / (size - drawn.size) draws.
 pub fn draw_from_any_set(set: AnySet, size: Nat, drawn: Set<Int>, edit rng: Rng) -> Int
     fails BadSet {
@@ -121,11 +133,11 @@ pub fn draw_from_any_set(set: AnySet, size: Nat, drawn: Set<Int>, edit rng: Rng)
 }
 
 // A set that only draws its own elements is never blamed for an outsider. It could still repeat
-// itself by bad luck, but not if a single draw is enough.
+// itself by bad luck, but not if a single draw is enough for all of its members.
 pub fn add_honest_set(edit union: Estimator<Int>, set: AnySet) fails BadSet {
   proved require every element in set.draws { set.members.has(element) }
   claim never fails :drew_outsider
-  claim if set.stated_size.value() <= 1 { succeeds }
+  claim if set.members.size <= set.stated_size.value() <= 1 { succeeds }
 
   union.add(set)
 }
@@ -200,6 +212,7 @@ spec fn follows(union: Estimator<Int>, accepted: [AnySet]) -> Bool {
   has_no_repeats(union.held)
     and (every each in union.held { is_covered(each.element, accepted) })
     and (every set in accepted { set.stated_size.value() <= union.largest_size.value() })
+    and (if union.halvings == 0 { union.largest_size.value() <= union.held.size })
     and union.total_size.value() == accepted.sum(set => set.stated_size.value())
     and if state_true_sizes(accepted) { describes(union, union_of(accepted)) }
 }

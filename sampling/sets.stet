@@ -19,13 +19,14 @@ pub trait ImplicitSet {
 }
 
 // How a set's answers were found to disagree with each other.
-pub type BadSet = drew_outsider | too_few_elements
+pub type BadSet = drew_outsider | too_few_elements | too_many_elements
 
 BadSet is Shown {
   fn text(self) -> Text {
     match self {
       :drew_outsider => "the set drew an element that fails its own membership test"
       :too_few_elements => "the set keeps drawing the same elements, though its size promises more"
+      :too_many_elements => "the set has more elements than its size says"
     }
   }
 }
