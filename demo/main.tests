@@ -14,3 +14,11 @@ test "the demo's ranges hold the true sizes" {
   ]
   expect printed.count("  such as") == 6
 }
+
+test "discs can be as far apart as their coordinates allow" {
+  far = Int.max_value() - 2
+  var surveyed = Estimator<(Int, Int)>.new(100, 1)
+  surveyed.add(Disc { x: far, y: -far, radius: 2 })
+  surveyed.add(Disc { x: -far, y: far, radius: 2 })
+  expect "{surveyed.estimate()}" == "exactly 26"
+}
