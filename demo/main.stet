@@ -1,6 +1,8 @@
 // A program that uses the package three times: with boxes, with bit patterns and with a set of
 // its own.
 
+must only panic explicitly
+
 import big { Nat }
 import overlap { Bits, Estimator, GridBox, ImplicitSet, Pattern, Point }
 import random { Rng }
