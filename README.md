@@ -38,7 +38,7 @@ import me/overlap { Estimator, ImplicitSet }
 import random { Rng }
 
 // The multiples of `step` from 1 to `limit`.
-data Multiples { step: Int, limit: Int }
+data Multiples { step: Int, limit: Int } where step > 0 and limit >= 0
 
 Multiples is ImplicitSet {
   fn size(self) -> Nat { Nat.from_u64(u64(@limit / @step)) }

@@ -30,20 +30,34 @@ fn test_suite() {
   for settings in covered.examples(2) { Console.print("  such as {settings}") }
 }
 
+// This limit lets an Int hold the sum of two squares.
+type Radius = Int where 0 <= it <= 1 << 30
+
 // The square meters that can be seen from one spot.
-data Disc { x: Int, y: Int, radius: Size }
+data Disc { x: Int, y: Int, radius: Radius } where has_room(x, radius) and has_room(y, radius)
+
+fn has_room(center: Int, radius: Radius) -> Bool {
+  Int.min_value() + radius <= center <= Int.max_value() - radius
+}
 
 Disc is ImplicitSet {
   fn size(self) -> Nat {
-    var cells = 0
-    for row in -@radius..=@radius { cells += 2 * (@radius * @radius - row * row).isqrt() + 1 }
-    Nat.from_u64(u64(cells))
+    var cells = Nat.zero()
+    for row in -@radius..=@radius {
+      width = 2 * (@radius * @radius - row * row).isqrt() + 1
+      cells = cells.add(Nat.from_u64(u64(width)))
+    }
+
+    cells
   }
 
   fn has(self, cell: (Int, Int)) -> Bool {
-    // The cell may be from a disc that's far away, so its distance is checked before it's squared.
-    (across, up) = ((cell.0 - @x).abs(), (cell.1 - @y).abs())
-    across <= @radius and up <= @radius and across * across + up * up <= @radius * @radius
+    // The cell may be from a disc so far away that its distance wouldn't fit in an Int.
+    if not @x - @radius <= cell.0 <= @x + @radius { return false }
+    if not @y - @radius <= cell.1 <= @y + @radius { return false }
+
+    (across, up) = (cell.0 - @x, cell.1 - @y)
+    across * across + up * up <= @radius * @radius
   }
 
   // Trying cells of the square around the disc keeps each of the disc's equally likely.
