@@ -92,7 +92,7 @@ Each `add` tests every held element once, or twice if the set is about as small 
 
 No index or arithmetic in the package goes out of range. A few stated assumptions, such as that 128 bits fit in a float, are checked at run time, and so is the position that's given to `is_set`. No set can be needed again, since an Estimator has nowhere to keep one.
 
-**Where the proofs stop.** They're about calls that return, and a draw from a box side of 2^63 or more points isn't proved to. The laws about whole streams, how far the rate drops and when a set is refused are in proved.stet, for arbitrary sets of Ints. The claims on `add` itself are also proved for boxes, patterns and the demo's discs. test/importer.sh checks that another program can add the package and prove it with a set of its own.
+**Where the proofs stop.** They're about calls that return. Adding a box or a pattern is proved to end, though a draw from a side of 2^63 or more points panics if 128 tries all miss it, which has a chance of 2^-128 at most. The laws about whole streams, how far the rate drops and when a set is refused are in proved.stet, for arbitrary sets of Ints. The claims on `add` itself are also proved for boxes, patterns and the demo's discs. test/importer.sh checks that another program can add the package and prove it with a set of its own.
 
 ## What's only tested
 Everything about chance is only tested.

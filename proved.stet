@@ -143,12 +143,14 @@ pub fn add_honest_set(edit union: Estimator<Int>, set: AnySet) fails BadSet {
 }
 
 pub fn add_box(edit union: Estimator<Point>, box: GridBox) fails BadSet {
+  claim terminates
   claim never fails :drew_outsider
 
   union.add(box)
 }
 
 pub fn add_pattern(edit union: Estimator<Bits>, pattern: Pattern) fails BadSet {
+  claim terminates
   claim never fails :drew_outsider
 
   union.add(pattern)

@@ -73,15 +73,20 @@ pub GridBox is ImplicitSet {
 fn Side.reach(self) -> u64 { u64(i128(@high) - i128(@low)) }
 
 fn Side.draw(self, edit rng: Rng) -> Int {
+  claim terminates
   claim @low <= result <= @high
 
   if @reach() < u64(Int.max_value()) { return rng.between(@low, @high) }
 
-  // That's too wide for `between`, but at least half of all Ints are inside it.
-  loop {
+  // That's too wide for `between`, but at least half of all Ints are inside it. So every try
+  // misses with probability 2^-128 at most.
+  prove @high - @low + 1 >= big.power(2, 63)
+  for _ in 0..128 {
     coordinate = Int.wrap(rng.next())
     if @low <= coordinate <= @high { return coordinate }
   }
+
+  panic("one of 128 random Ints is in a side that has half of them")
 }
 
 spec fn is_inside(point: [Int], sides: [Side]) -> Bool {

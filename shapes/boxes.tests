@@ -51,6 +51,13 @@ test "each quarter of a very wide side is drawn equally often" {
   expect tally.all(count => 875 <= count <= 1125)
 }
 
+test "both halves of a side come up, whatever its length" {
+  half = 1 << each(0..63)
+  var rng = random.new(1)
+  box = GridBox([(-half, half - 1)])
+  expect 65 <= List.filled_by(200, _ => box.draw(edit rng)).count(point => point[0] < 0) <= 135
+}
+
 test "every coordinate of a long side comes up" {
   var rng = random.new(1), drawn = Set<Point>()
   box = GridBox([(-1000, 1000)])
