@@ -27,6 +27,9 @@ pub fn deepest(size: Nat, halvings: Size, limit: Size, edit rng: Rng) -> List<De
   shift = max(size.bit_length() - max_size_bits, 0)
   scaled_size = size.shr(shift).to_integer().to_float() else panic("128 bits fit in a float")
 
+  // Scaling keeps so many bits that the elements already done are too few for a float to show.
+  prove if shift > 0 { size.bit_length() - shift > u64(wanted).bit_width() + 53 }
+
   // Among n exponential variables, the gap up to the next lowest is an exponential variable
   // divided by the number that are left (Rényi, 1953). 1 - e^-x turns each into a ticket.
   var depths = List<Depth>(), lowest = 0.0

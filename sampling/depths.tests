@@ -52,6 +52,19 @@ test "a large sample's count is as far from its mean as chance allows, and no fu
   expect F64(count).is_near(50_000.0, 4.5 * (50_000.0 * (1.0 - 1.0.ldexp(-halvings))).sqrt())
 }
 
+test "a sample of a million isn't skewed by scaling the set's size" {
+  halvings = each(40, 200)
+  var rng = random.new(7)
+  count = deepest(Nat.from_u64(1_000_000).shl(halvings), halvings, 2_000_000, edit rng).size
+  expect F64(count).is_near(1_000_000.0, 4500.0)
+}
+
+test "tickets are fine enough for one small set among very many" {
+  // Two of 1000 random 52-bit numbers are the same once in 2^33 times.
+  var rng = random.new(7)
+  expect Set.of(List.filled_by(1000, _ => exponential(edit rng).bits())).size == 1000
+}
+
 test "one element survives k halvings once in 2^k times, even where that's rare" {
   var rng = random.new(7), survivors = [0; 13]
   for _ in 0..200_000 {

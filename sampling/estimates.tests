@@ -8,6 +8,30 @@ test "a range matches one that was worked out by hand" {
   expect from_sample(3000, 10, 4096, 0.95) == rough(2_876_743, 3_072_000, 3_278_114)
 }
 
+// Each end is the mean m whose bound on this count has just the allowed chance, so this puts the
+// ends back into the bounds that `from_sample` solves.
+test "a range's ends are where Bernstein's and Chernoff's bounds meet, for a sample of any size" {
+  bits = each(6..48)
+  confidence = each(0.5, 0.95, 0.999_999)
+  count = 3 << (bits - 2)
+  estimate = from_sample(count, 40, (1 << bits) - 1, confidence)
+  allowed = (1.0 - confidence) / F64(2 * (bits + 1))
+
+  low = mean_of(estimate.low, 40)
+  excess = F64(count) - low
+  expect excess > 0.0
+  expect ((-excess * excess / (2.0 * low + 2.0 * excess / 3.0)).exp() / allowed).is_near(1.0, 1e-5)
+
+  high = mean_of(estimate.high, 40)
+  shortfall = high - F64(count)
+  expect shortfall > 0.0
+  expect ((-shortfall * shortfall / (2.0 * high)).exp() / allowed).is_near(1.0, 1e-5)
+}
+
+fn mean_of(size: Nat, halvings: Size) -> F64 {
+  (size.to_integer().to_float() else panic("the test's sizes fit in a float")).ldexp(-halvings)
+}
+
 test "an empty sample doesn't claim that the union is empty" {
   expect from_sample(0, 10, 1, 0.95) == rough(0, 0, 8974)
 }
@@ -67,13 +91,15 @@ test "the misses at all rates together are as rare as was promised" {
 }
 
 test shortened {
-  nat(999_999), :up        => "999999"
-  nat(1_000_000), :up      => "1.00e6"
-  nat(1_000_001), :up      => "1.01e6"
-  nat(1_234_999), :nearest => "1.23e6"
-  nat(1_235_000), :nearest => "1.24e6"
-  nat(9_999_999), :down    => "9.99e6"
-  nat(9_999_999), :nearest => "1.00e7"
+  nat(999_999), :up          => "999999"
+  nat(1_000_000), :up        => "1.00e6"
+  nat(1_000_001), :up        => "1.01e6"
+  nat(1_234_999), :nearest   => "1.23e6"
+  nat(1_235_000), :nearest   => "1.24e6"
+  nat(9_999_999), :down      => "9.99e6"
+  nat(9_999_999), :nearest   => "1.00e7"
+  nat(1).shl(100_000), :down => "9.99e30102"
+  nat(1).shl(100_000), :up   => "1.00e30103"
 }
 
 test "an estimate is shown with its range, and an exact size in full" {
