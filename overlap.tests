@@ -141,6 +141,12 @@ test "the same seed gives the same sample, and another gives another" {
   expect estimator_of(spans, 20, 1).elements() != estimator_of(spans, 20, 2).elements()
 }
 
+test "every bit of the seed counts" {
+  seed = Int.wrap(u64(1) << each(0..64))
+  spans = [span(0, 1_000_000)]
+  expect estimator_of(spans, 20, seed).elements() != estimator_of(spans, 20, 0).elements()
+}
+
 // The method as the spec words it, which visits every element and tosses real coins.
 type PlainSample { held: List<Int> = [], halvings: Int = 0 }
 
@@ -281,6 +287,17 @@ test "an example is as likely to come from any part of the union" {
 
   // Each is expected 100 times, with a standard deviation of 10.
   expect tally.all(count => 55 <= count <= 145)
+}
+
+test "examples from a large sample favor neither its oldest sets nor its newest" {
+  union = estimator_of(List.filled_by(10, i => span(i * 1000, 1000)), 10_000, each(0..3))
+  expect union.sample_size() == 10_000
+
+  // Each set is expected 100 times, with a standard deviation of 9.
+  examples = union.examples(1000)
+  for i in 0..10 {
+    expect 60 <= examples.count(element => element / 1000 == i) <= 140
+  }
 }
 
 test "even a tiny sample's range keeps to what's certain" (stream: List<(Few, Few)>, seed: Int) {
