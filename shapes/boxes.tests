@@ -32,6 +32,10 @@ test "sides can span every Int" {
   expect GridBox([everything, everything, (1, 3)]).size() == Nat.from_u64(3).shl(128)
 }
 
+test "a box with very many dimensions is sized within the test's time limit" {
+  expect GridBox(List.filled(300_000, everything)).size() == Nat.from_u64(1).shl(64 * 300_000)
+}
+
 test "each point is drawn equally often" {
   var rng = random.new(1), tally = Map<Point, Int>()
   box = GridBox([(-1, 1), (7, 7), (5, 6)])
