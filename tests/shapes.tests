@@ -89,3 +89,21 @@ test "overlapping patterns of any width are counted exactly" (seed: Int) {
 
   expect "{union.estimate()}" == "exactly {4 * (width - 1)}"
 }
+
+// These would run out of steps if any call took time in the square of an element's width.
+test "very wide boxes can be added, estimated and shown" {
+  var union = Estimator<Point>.new(2, 1)
+  for low in [0, 1] {
+    union.add(GridBox(List.filled(300_000, (low, low + 99_999_999_999))))
+  }
+
+  expect "{union.estimate()}".contains("(1.00e3300000 to ")
+  expect union.examples(2).all(point => point.size == 300_000)
+}
+
+test "very wide patterns can be added, estimated and shown" {
+  var union = Estimator<Bits>.new(2, 1)
+  for first in ["0", "1"] { union.add(Pattern.parse(first + "?".repeat(1_000_000))) }
+  expect "{union.estimate()}".contains("(9.90e301029 to ")
+  expect union.examples(2).all(bits => "{bits}".size == 1_000_001)
+}
