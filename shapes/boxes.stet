@@ -37,12 +37,7 @@ pub GridBox is ImplicitSet {
   fn size(self) -> Nat {
     claim result.value() == volume(@sides)
 
-    var product = Nat.from_u64(1)
-    for side in @sides {
-      product = product.mul(Nat.from_u64(side.reach()).add(Nat.from_u64(1)))
-    }
-
-    product
+    product_of_lengths(@sides)
   }
 
   fn has(self, point: Point) -> Bool {
@@ -67,6 +62,19 @@ pub GridBox is ImplicitSet {
     for side in @sides { point.push(side.draw(edit rng)) }
     point
   }
+}
+
+// Multiplying by one side at a time would take time in the square of their number.
+fn product_of_lengths(sides: [Side]) -> Nat {
+  decreases sides.size
+  claim result.value() == volume(sides)
+
+  if sides.is_empty() { return Nat.from_u64(1) }
+  if sides is [side] { return Nat.from_u64(side.reach()).add(Nat.from_u64(1)) }
+
+  half = sides.size / 2
+  proof volume_of_parts(sides, half)
+  product_of_lengths(sides[..half]).mul(product_of_lengths(sides[half..]))
 }
 
 // This is one less than the number of coordinates, which may be too many for a u64.
@@ -96,4 +104,11 @@ spec fn is_inside(point: [Int], sides: [Side]) -> Bool {
 spec fn volume(sides: [Side]) -> Int {
   last = sides.last() else return 1
   volume(sides[..sides.size - 1]) * (last.high - last.low + 1)
+}
+
+proof fn volume_of_parts(sides: [Side], at: Int) {
+  require 0 <= at <= sides.size
+  claim volume(sides) == volume(sides[..at]) * volume(sides[at..])
+
+  if at < sides.size { volume_of_parts(sides[..sides.size - 1], at) }
 }
