@@ -1,8 +1,9 @@
 # Notes
 
 ## Open questions about the spec
-- **How sure is the error range?** The spec doesn't say. The caller chooses, and it's 95% by default.
+- **How sure is the error range?** The spec doesn't say. The caller chooses, and it's 95% by default. That's for one answer, asked for at a time that doesn't depend on earlier ones. A range that held at every point of a stream would have to be wider.
 - **What if a set's three answers disagree?** The spec assumes that they don't. A set is refused if it draws an element that it doesn't have, can't come up with as many elements as its size promises, or has more of the drawn and held elements than its size. Any other wrong size, or a draw that favors some elements, gives a wrong estimate, which may be called exact. Extra draws would catch more of them, but never all, and would slow down every honest set.
+- **May a union that isn't empty have no examples?** They come from the sample, and a long stream can empty one whose capacity is about 10 or less. The alternatives are a larger minimum capacity, or keeping a spare element outside the sample.
 
 ## Rules that must always hold
 1. While the union fits in the sample, its size is exact, even if some sets were refused on the way.

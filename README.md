@@ -21,9 +21,9 @@ fn main() {
 
 | Call | What it does |
 |-|-|
-| `Estimator<Element>.new(capacity, seed)` | Starts an empty union, whose sample holds at most `capacity` elements. The same seed and sets give the same answers. |
+| `Estimator<Element>.new(capacity, seed)` | Starts an empty union, whose sample holds at most `capacity` elements, which has to be at least 1. The same seed and sets give the same answers. |
 | `add(set)` | Adds a set, which is never needed again. It fails with a `BadSet`, and leaves the sample and the estimate as they were, if it finds that the set's answers disagree. |
-| `estimate(confidence = 0.95)` | Returns `size`, the range `low` to `high`, and `is_exact`. The numbers are `big.Nat`s, so 2^100000 is fine. |
+| `estimate(confidence = 0.95)` | Returns `size`, the range `low` to `high`, and `is_exact`. The confidence has to be above 0 and below 1. The numbers are `big.Nat`s, so 2^100000 is fine. |
 | `examples(count)` | Returns up to `count` different elements of the union, chosen evenly from the sample. |
 | `sample_size()`, `halvings` | How many elements are held, and the sampling rate, which is 2^-halvings. |
 
@@ -64,7 +64,9 @@ demo/main.stet uses all three kinds. Build it with `stet build demo/main.stet -o
 | 10,000 | ±4% to ±5% |
 | 100,000 | ±1.1% to ±1.7% |
 
-The range is cautious, and the real error is usually under a third of that. Its confidence holds for a stream of any length, provided that you don't choose the sets, or when to stop, by looking at the estimator's answers.
+The range is cautious, and the real error is usually under a third of that. Its confidence holds for a stream of any length, provided that you don't choose the sets, or when to stop, by looking at the estimator's answers. It's the confidence of one answer, so if you ask after each of thousands of sets, expect some of the ranges to miss.
+
+The rate never rises, so over a long stream, unlucky overflows leave a tiny sample much smaller than its capacity. With a capacity of 10 it may end up empty, and then there are no examples.
 
 Each `add` tests every held element once, or twice if the set is about as small as the sample or smaller, and draws up to `capacity` + 1 new ones. With a capacity of 10,000, 100,000 boxes or 200-bit patterns take about 2 seconds. A set that's sampled in full has to be drawn until each of its n elements has come up, which takes about n ln n draws.
 
@@ -90,15 +92,15 @@ Each `add` tests every held element once, or twice if the set is about as small 
 - A pattern has just the strings that match it bit by bit, its size is the number of those, and it only draws those.
 - `Bits` keeps and prints the bits that it was given, and two are equal just when their bits are.
 
-No index or arithmetic in the package goes out of range. A few stated assumptions, such as that 128 bits fit in a float, are checked at run time, and so is the position that's given to `is_set`. No set can be needed again, since an Estimator has nowhere to keep one.
+No index or arithmetic in the package goes out of range. A few stated assumptions, such as that 128 bits fit in a float, are checked at run time, and so are a capacity, a confidence, the count for `examples` and the position for `is_set`. A wrong one panics. No set can be needed again, since an Estimator has nowhere to keep one.
 
 **Where the proofs stop.** They're about calls that return. Adding a box or a pattern is proved to end, though a draw from a side of 2^63 or more points panics if 128 tries all miss it, which has a chance of 2^-128 at most. The laws about whole streams, how far the rate drops and when a set is refused are in proved.stet, for arbitrary sets of Ints. The claims on `add` itself are also proved for boxes, patterns and the demo's discs. test/importer.sh checks that another program can add the package and prove it with a set of its own.
 
 ## What's only tested
 Everything about chance is only tested.
 - An element that many sets cover counts no more than any other. The tests compare the sample with a plain version that tosses a coin for every element.
-- Estimates are centered on the truth, and ranges hold it as often as they say. The argument for the range is in sampling/estimates.stet.
+- Estimates are centered on the truth, unless the certain limits cut them, and ranges hold it as often as they say. The argument for the range is in sampling/estimates.stet.
 - Boxes, patterns and `examples` choose evenly.
 - An honest set doesn't repeat itself for long enough to be refused. If it draws evenly, the proved number of tries puts that chance below e^-64 for each element that's drawn.
 
-So are the default confidence of 95%, and how an estimate is rounded when it's printed.
+So are the default confidence of 95%, that a box or a pattern is never seen to outgrow its size, and how an estimate is rounded when it's printed.
