@@ -16,14 +16,6 @@ spec fn agrees(word: u64, ones: u64, free: u64) -> Bool { (word ^ ones) & ~free 
 
 proof fn words_match(pattern: Pattern, bits: Bits) {
   claim pattern.agrees_with(bits) == matches(bits.list(), pattern.wanted())
-
-  spec ones = pattern.ones.words
-  spec free = pattern.free.words
-  if pattern.agrees_with(bits) {
-    prove every position in 0..bits.width {
-      bit_at(free, position) or bit_at(bits.words, position) == bit_at(ones, position)
-    }
-  }
 }
 
 // How many of the first `count` positions are 1.
