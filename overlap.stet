@@ -138,7 +138,41 @@ fn draw_fresh<Element: Key + Copy + Owned, S: ImplicitSet of Element>(
   }
 
   depths = deepest(size, halvings, capacity + 1, edit rng)
-  drawn = draw_distinct(set, size, depths.size, edit rng)
+  elements = draw_checked(set, size, depths.size, held, edit rng)
+  if elements.size != depths.size { panic("each depth gets an element") }
+  fresh = List.filled_by(depths.size, at => Held { element: elements[at], depth: depths[at] })
+  prove fresh.map(each => each.element) == elements
+  fresh
+}
+
+// Returns `count` different elements of a set, and refuses it if its answers are seen to disagree.
+fn draw_checked<Element: Key + Copy + Owned, S: ImplicitSet of Element>(
+  set: S,
+  size: Nat,
+  count: Size,
+  held: [Held<Element>],
+  edit rng: Rng,
+) -> List<Element> fails BadSet {
+  proved require count <= size.value()
+  claim if succeeds {
+    result.size == count and result.all_distinct(element => element)
+  }
+
+  claim if succeeds {
+    every element in result { set.has(element) }
+  }
+
+  claim if succeeds and has_no_repeats(held) {
+    held.count(each => set.has(each.element)) <= size.value()
+  }
+
+  claim if succeeds and count == size.value() {
+    every each in held {
+      if set.has(each.element) { result.has(each.element) }
+    }
+  }
+
+  drawn = draw_distinct(set, size, count, edit rng)
 
   // A set that's larger than it says would take more out of the sample than it puts back. Only a
   // small one can be found out, so the others are spared the search.
@@ -146,11 +180,7 @@ fn draw_fresh<Element: Key + Copy + Owned, S: ImplicitSet of Element>(
     if known_members(set, drawn, held).size > small { fail :too_many_elements }
   }
 
-  elements = drawn.into_list()
-  if elements.size != depths.size { panic("each depth gets an element") }
-  fresh = List.filled_by(depths.size, at => Held { element: elements[at], depth: depths[at] })
-  prove fresh.map(each => each.element) == elements
-  fresh
+  drawn.into_list()
 }
 
 // Returns the elements that were drawn from a set, together with the held ones that it has.
