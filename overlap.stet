@@ -13,6 +13,7 @@ import random { Rng }
 import ./sampling/depths { Depth, deepest }
 import ./sampling/estimates
 import ./sampling/sets { draw_distinct }
+import ./sampling/targets { Target }
 import ./shapes/boxes
 import ./shapes/patterns
 
@@ -32,6 +33,25 @@ pub type BadPattern = patterns.BadPattern
 // The most elements that a sample may hold. Memory is only used for those that it does hold.
 pub type Capacity = Int where 1 <= it <= Size.max_items()
 
+// Why a target can't be watched, in the order that these are checked.
+pub type CantWatch = name_in_use | too_late | bad_set(BadSet)
+
+CantWatch is Shown {
+  fn text(self) -> Text {
+    match self {
+      :name_in_use => "another target has that name"
+      :too_late => "it's too late to watch a target, since the union has outgrown its sample"
+      :bad_set(problem) => "{problem}"
+    }
+  }
+}
+
+pub data UnknownTarget { name: Text }
+
+UnknownTarget is Shown {
+  fn text(self) -> Text { "no target is named {@name}" }
+}
+
 internal data Held<Element: Owned> { element: Element, depth: Depth }
 
 pub type Estimator<Element: Key + Copy + Owned> {
@@ -43,6 +63,10 @@ pub type Estimator<Element: Key + Copy + Owned> {
   // The union is no smaller than its largest set, and no larger than all of them together.
   internal readonly largest_size: Nat,
   internal readonly total_size: Nat,
+
+  // Targets have their own generator, so that they can't change the union's draws.
+  internal readonly targets: Map<Text, Target<Element>>,
+  target_rng: Rng,
 }
   claim @held.size <= @capacity
   claim every each in @held { each.depth >= @halvings }
@@ -52,6 +76,7 @@ pub type Estimator<Element: Key + Copy + Owned> {
 // The same seed and the same sets always give the same answers.
 pub fn Estimator.new(capacity: Capacity, seed: Int) -> Estimator<Element> {
   claim result.capacity == capacity and result.halvings == 0 and result.held.is_empty()
+  claim result.targets.is_empty()
 
   Estimator {
     capacity,
@@ -60,6 +85,8 @@ pub fn Estimator.new(capacity: Capacity, seed: Int) -> Estimator<Element> {
     rng: random.new(seed),
     largest_size: Nat.zero(),
     total_size: Nat.zero(),
+    targets: Map(),
+    target_rng: random.stream(seed, 1),
   }
 }
 
@@ -98,6 +125,12 @@ pub fn Estimator.add<Element: Key + Copy + Owned, S: ImplicitSet of Element>(edi
     old @held.size - outside.size <= set.size().value()
   }
 
+  // Every target learns which of its held elements the set covers.
+  claim every name: Text { @targets.has(name) == (old @targets).has(name) }
+  claim if succeeds {
+    every name, before in old @targets { @targets[name].is_after(before, set) }
+  }
+
   // Only this can fail, so it comes before any change to the sample.
   size = set.size()
   fresh = draw_fresh(set, size, @held, @halvings, @capacity, edit @rng)
@@ -105,6 +138,7 @@ pub fn Estimator.add<Element: Key + Copy + Owned, S: ImplicitSet of Element>(edi
   @halvings = thin(edit @held, @halvings, @capacity)
   @total_size = @total_size.add(size)
   if size.compare(@largest_size) > 0 { @largest_size = size }
+  for _, edit target in @targets { target.cover(set) }
 }
 
 // Samples a set at the current rate. It stops at one more than the capacity, which is sure to
@@ -335,6 +369,90 @@ pub fn Estimator.examples(self, count: Size) -> List<Element> {
 
 // Returns the number of elements in the sample.
 pub fn Estimator.sample_size(self) -> Size { @held.size }
+
+// Starts to track how much of a set the union covers, by holding up to `capacity` of its elements.
+// The set adds nothing to the union, and is only read during this call.
+pub fn Estimator.watch<Element: Key + Copy + Owned, S: ImplicitSet of Element>(
+  edit self,
+  name: Str,
+  set: S,
+  capacity: Capacity,
+) fails CantWatch {
+  claim (fails :name_in_use) == (old @targets).has(name)
+  claim (fails :too_late) == (not (old @targets).has(name) and old @halvings > 0)
+  claim if fails { identical(self, old self) }
+  claim @has_same_union(old self)
+  claim every other: Text {
+    other == name or identical(@targets.get(other), (old @targets).get(other))
+  }
+
+  claim if succeeds {
+    @targets.get(name) is some(target)
+      and target.size == set.size()
+      and target.probes.size == min(set.size().value(), capacity)
+      and target.elements().all_distinct(element => element)
+      and every probe in target.probes {
+        set.has(probe.element) and probe.is_covered == holds(@held, probe.element)
+      }
+  }
+
+  if @targets.has(name) { fail :name_in_use }
+
+  // Until the rate drops, the sample is the whole union, so it can stand in for the earlier sets.
+  if @halvings > 0 { fail :too_late }
+
+  // The draws are made on a copy, so that a refusal doesn't change what later targets get.
+  var rng = copy @target_rng
+  size = set.size()
+  count = if size.to_u64() is some(small) and small < capacity { Int(small) } else { capacity }
+  var elements = draw_checked(set, size, count, @held, edit rng) catch problem {
+    fail :bad_set(problem)
+  }
+
+  // Examples are then an even choice, even if the set tends to draw some elements first.
+  rng.shuffle(edit elements)
+  covered = Set.of(@held.filter(each => set.has(each.element)).map(each => each.element))
+  @targets.put(name, Target.new(size, elements, covered))
+  @target_rng = rng
+}
+
+// Forgets a target, which frees its name and its memory.
+pub fn Estimator.drop_target(edit self, name: Str) fails UnknownTarget {
+  claim fails == not (old @targets).has(name)
+  claim if fails { identical(self, old self) }
+  claim @has_same_union(old self) and not @targets.has(name)
+  claim every other: Text {
+    other == name or identical(@targets.get(other), (old @targets).get(other))
+  }
+
+  if @targets.swap_remove(name) is none { fail UnknownTarget { name } }
+}
+
+// Returns up to `count` different elements of a target that no accepted set has. Each that's held
+// for the target is as likely as any other.
+pub fn Estimator.missed_examples(self, name: Str, count: Size) -> List<Element>
+    fails UnknownTarget {
+  claim fails == not @targets.has(name)
+
+  @target(name).examples(is_covered: false, count: count)
+}
+
+// Does the same for the elements of a target that some accepted set has.
+pub fn Estimator.covered_examples(self, name: Str, count: Size) -> List<Element>
+    fails UnknownTarget {
+  claim fails == not @targets.has(name)
+
+  @target(name).examples(is_covered: true, count: count)
+}
+
+fn Estimator.target(self, name: Str) -> read Target<Element> fails UnknownTarget {
+  @targets.get(name) else fail UnknownTarget { name }
+}
+
+// The two estimators differ in nothing but their targets.
+internal spec fn Estimator.has_same_union(self, other: Estimator<Element>) -> Bool {
+  identical(self, Estimator { ..other, targets: @targets, target_rng: @target_rng })
+}
 
 spec fn holds<Element: Key + Owned>(held: [Held<Element>], element: Element) -> Bool {
   held.map(each => each.element).has(element)
