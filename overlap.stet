@@ -10,6 +10,7 @@ must only panic explicitly
 
 import big { Nat }
 import random { Rng }
+import ./sampling/coverage { coverage_from_sample }
 import ./sampling/depths { Depth, deepest }
 import ./sampling/estimates
 import ./sampling/sets { draw_distinct }
@@ -21,6 +22,8 @@ pub trait ImplicitSet = sets.ImplicitSet
 pub type BadSet = sets.BadSet
 pub type Confidence = estimates.Confidence
 pub type Estimate = estimates.Estimate
+pub type Coverage = coverage.Coverage
+pub type Share = coverage.Share
 
 pub type GridBox = boxes.GridBox
 pub type Point = boxes.Point
@@ -426,6 +429,17 @@ pub fn Estimator.drop_target(edit self, name: Str) fails UnknownTarget {
   }
 
   if @targets.swap_remove(name) is none { fail UnknownTarget { name } }
+}
+
+// Estimates how much of a target the sets so far cover, and how much they miss.
+pub fn Estimator.coverage(self, name: Str, confidence: Confidence = 0.95) -> Coverage
+    fails UnknownTarget {
+  claim fails == not @targets.has(name)
+
+  target = @target(name)
+  covered = target.probes.count(probe => probe.is_covered)
+  union_limit = if @halvings == 0 { Nat.from_u64(u64(@held.size)) } else { @total_size }
+  coverage_from_sample(target.size, covered, target.probes.size - covered, union_limit, confidence)
 }
 
 // Returns up to `count` different elements of a target that no accepted set has. Each that's held

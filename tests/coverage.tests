@@ -1,0 +1,166 @@
+// How much of a target is covered, through the names that a user sees.
+
+import big { Nat }
+import overlap { Bits, Estimate, Estimator, GridBox, Pattern, Point, Share, UnknownTarget }
+import ../sampling/spans { Liar, Span, span }
+
+// Both ends are included.
+fn numbers(first: Int, last: Int) -> Span { span(first, last - first + 1) }
+
+fn exactly(size: u64) -> Estimate {
+  n = Nat.from_u64(size)
+  Estimate { size: n, low: n, high: n, is_exact: true }
+}
+
+test "a small target in a huge union is counted exactly" (seed: Int) {
+  var union = Estimator<Point>.new(10, seed)
+  union.watch("a", GridBox([(1, 10), (1, 10)]), capacity: 100)
+  expect union.coverage("a").covered == exactly(0) and union.coverage("a").missed == exactly(100)
+
+  union.add(GridBox([(1, 1_000_000), (1, 6)]))
+  expect union.coverage("a").covered == exactly(60)
+
+  union.add(GridBox([(1, 9), (5, 1_000_000)]))
+  expect union.coverage("a").covered == exactly(96) and union.coverage("a").missed == exactly(4)
+  expect union.coverage("a").share == Share { value: 0.96, low: 0.96, high: 0.96 }
+  expect union.missed_examples("a", 10).sorted() == [[10, 7], [10, 8], [10, 9], [10, 10]]
+}
+
+test "two targets can overlap" (seed: Int) {
+  var union = Estimator<Bits>.new(4, seed)
+  union.watch("all", Pattern.parse("????"), 16)
+  union.watch("low", Pattern.parse("0???"), 16)
+  for text in ["1???", "?1??", "??1?", "000"] { union.add(Pattern.parse(text)) }
+  expect union.coverage("all").covered == exactly(14)
+  expect union.coverage("low").covered == exactly(6)
+  for name in ["all", "low"] {
+    expect union.missed_examples(name, 16).map(bits => "{bits}").sorted() == ["0000", "0001"]
+  }
+
+  union.add(Pattern.parse("000?"))
+  for name in ["all", "low"] {
+    expect union.coverage(name).missed == exactly(0) and union.missed_examples(name, 16).is_empty()
+  }
+}
+
+fn starting(start: Str, width: Int) -> Pattern {
+  Pattern.parse(start + "?".repeat(width - start.size))
+}
+
+test "a huge target's range holds its share, and is narrow" {
+  set_time_limit(120s)
+  var hits = 0
+  for seed in 0..200 {
+    var union = Estimator<Bits>.new(10, seed)
+    union.watch("a", starting("", 200), 10_000)
+    union.add(starting("1", 200))
+    union.add(starting("?1", 200))
+    share = union.coverage("a").share
+    if share.low <= 0.75 <= share.high { hits += 1 }
+    expect share.high - share.low <= 0.03
+    expect union.missed_examples("a", 10_000).all(bits => not bits.is_set(0) and not bits.is_set(1))
+
+    union.add(starting("00", 200))
+    missed = union.coverage("a").missed
+    expect missed.size.is_zero() and not missed.is_exact and not missed.high.is_zero()
+    expect missed.high.mul(Nat.from_u64(1000)).compare(Nat.from_u64(1).shl(200)) <= 0
+  }
+
+  expect hits >= 180
+}
+
+test "a target can be larger than any float" {
+  var union = Estimator<Bits>.new(10, each(0..3))
+  union.watch("a", starting("", 100_000), 1000)
+  union.add(starting("1", 100_000))
+  share = union.coverage("a").share
+  expect 0.35 <= share.low <= share.value <= share.high <= 0.65
+}
+
+test "covered is at most the union's size, and later the sum of the sets" {
+  var union = Estimator<Int>.new(100, each(0..3))
+  union.watch("a", numbers(1, 1_000_000_000_000), 1000)
+  expect union.coverage("a").covered == exactly(0)
+
+  for set in [numbers(1, 5), numbers(1, 5), numbers(4, 8)] { union.add(set) }
+  coverage = union.coverage("a")
+  expect not coverage.covered.is_exact and coverage.covered.high == Nat.from_u64(8)
+  expect coverage.missed.low == Nat.from_u64(999_999_999_992)
+
+  union.add(numbers(1, 101))
+  expect union.coverage("a").covered.high == Nat.from_u64(116)
+}
+
+test "a target can be watched late, until the rate drops" (seed: Int) {
+  var union = Estimator<Int>.new(10, seed)
+  union.add(numbers(1, 6))
+  union.watch("a", numbers(5, 12), 8)
+  expect union.coverage("a").covered == exactly(2)
+
+  union.add(numbers(7, 10))
+  union.watch("b", numbers(10, 11), 2)
+  expect union.missed_examples("b", 2) == [11]
+
+  union.add(numbers(11, 11))
+  expect union.watch("c", numbers(1, 2), 2) fails :too_late
+  expect union.coverage("a").covered == exactly(7) and union.missed_examples("a", 8) == [12]
+  expect union.coverage("b").missed == exactly(0)
+}
+
+test "failures change nothing, and a dropped name is free again" (seed: Int) {
+  var union = Estimator<Int>.new(100, seed)
+  union.watch("a", numbers(1, 10), 10)
+  stray = Liar { sized: numbers(1, 10), tested: numbers(1, 10), drawn: numbers(11, 11) }
+  expect union.add(stray) fails :drew_outsider
+  expect union.coverage("a").missed == exactly(10)
+  expect union.watch("b", stray, 10) fails :bad_set(:drew_outsider)
+  expect union.coverage("b") fails UnknownTarget { name: "b" }
+  expect union.watch("a", stray, 10) fails :name_in_use
+
+  union.watch("b", span(1, 0), 10)
+  expect union.coverage("b").covered == exactly(0) and union.coverage("b").missed == exactly(0)
+  expect union.coverage("b").share == Share { value: 1.0, low: 1.0, high: 1.0 }
+
+  union.drop_target("a")
+  expect union.coverage("a") fails UnknownTarget { name: "a" }
+  expect union.missed_examples("a", 1) fails UnknownTarget { name: "a" }
+  expect union.covered_examples("a", 1) fails UnknownTarget { name: "a" }
+  expect union.drop_target("a") fails UnknownTarget { name: "a" }
+  union.watch("a", numbers(1, 3), 10)
+  expect union.coverage("a").missed == exactly(3)
+}
+
+test "what was seen wins over a false size" (seed: Int) {
+  var union = Estimator<Int>.new(100, seed)
+  union.watch("a", numbers(1, 10), 10)
+  union.watch("larger", numbers(1, 10), 5)
+  union.add(Liar { sized: span(1, 0), tested: numbers(1, 10), drawn: numbers(1, 10) })
+  expect union.estimate() == exactly(0)
+  expect union.coverage("a").covered == exactly(10)
+  expect "{union.coverage("larger").covered}" == "about 10 (5 to 10)"
+}
+
+test "the confidence is the caller's, and 95% by default" {
+  var union = Estimator<Int>.new(10, 1)
+  union.watch("a", numbers(1, 1_000_000), 1000)
+  union.add(numbers(1, 1_000_000))
+  expect "{union.coverage("a").missed}" == "about 0 (0 to 3683)"
+  expect "{union.coverage("a", confidence: 0.999).missed}" == "about 0 (0 to 7573)"
+}
+
+test "a target leaves the README's first example as it was" {
+  var union = Estimator<Point>.new(capacity: 10_000, seed: 1)
+  union.watch("a", GridBox([(1, 3_000_000), (1, 3_000_000)]), 10_000)
+  for sides in [[(1, 60), (1, 100)], [(41, 100), (1, 100)]] {
+    union.add(GridBox(sides))
+    expect union.coverage("a").share.high < 1e-8 and union.missed_examples("a", 2).size == 2
+  }
+
+  expect "{union.estimate()}" == "exactly 10000"
+  union.add(GridBox([(1, 1_000_000), (1, 2_000_000)]))
+  expect union.coverage("a").share.low <= 2.0 / 9.0 and union.covered_examples("a", 2).size == 2
+  union.drop_target("a")
+  union.add(GridBox([(1, 2_000_000), (1, 1_000_000)]))
+  expect "{union.estimate()}" == "about 3.02e12 (2.87e12 to 3.17e12)"
+  expect union.examples(2) == [[350_845, 1_411_977], [778_858, 669_907]]
+}
