@@ -214,6 +214,8 @@ test "one set's size is exact even if it doesn't fit" (seed: Int) {
 
 // Holds `count` elements at the rate 1/1024, with certain limits too far apart to cut its range.
 fn thinned(count: Size, capacity: Capacity) -> Estimator<Int> {
+  require count <= capacity < 1 << 40
+
   Estimator {
     capacity,
     halvings: 10,
