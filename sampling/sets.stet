@@ -48,6 +48,7 @@ pub fn draw_distinct<S: ImplicitSet>(
   }
 
   claim if count <= 1 { never fails :too_few_elements }
+  claim never fails :too_many_elements
 
   var drawn = Set<S.Element>()
   for found in 0..count {
