@@ -10,7 +10,7 @@ must only panic explicitly
 
 import big { Nat }
 import random { Rng }
-import ./sampling/coverage { coverage_from_sample }
+import ./sampling/coverage { adds_up, coverage_from_sample, is_within_limits }
 import ./sampling/depths { Depth, deepest }
 import ./sampling/estimates
 import ./sampling/sets { draw_distinct }
@@ -435,6 +435,19 @@ pub fn Estimator.drop_target(edit self, name: Str) fails UnknownTarget {
 pub fn Estimator.coverage(self, name: Str, confidence: Confidence = 0.95) -> Coverage
     fails UnknownTarget {
   claim fails == not @targets.has(name)
+  claim if succeeds { adds_up(result, @targets[name].size.value()) }
+
+  // It keeps to what was seen of the target, and to the union's size or the sum of its sets.
+  claim if succeeds {
+    watched = @targets[name]
+    is_within_limits(
+      result.covered,
+      watched.size.value(),
+      watched.probes.count(probe => probe.is_covered),
+      watched.probes.count(probe => not probe.is_covered),
+      if @halvings == 0 { @held.size } else { @total_size.value() },
+    )
+  }
 
   target = @target(name)
   covered = target.probes.count(probe => probe.is_covered)

@@ -2,6 +2,8 @@
 // makes. Generic code is proved for the types that it's used with, so most of these use one that
 // can stand for any set, honest or not.
 
+part proofs/targets
+
 import big { Nat }
 import random { Rng }
 import ./overlap {
@@ -10,6 +12,7 @@ import ./overlap {
 }
 import ./sampling/depths { deepest }
 import ./sampling/sets { draw_another }
+import ./sampling/targets { Target }
 
 // Nothing ties the three fields to each other.
 pub data AnySet { stated_size: Nat, members: List<Int>, draws: List<Int> } where draws.size > 0

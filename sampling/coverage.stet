@@ -21,17 +21,7 @@ pub fn coverage_from_sample(
 ) -> Coverage {
   proved require covered + missed <= size.value(), if size.value() > 0 { covered + missed > 0 }
   claim adds_up(result, size.value())
-
-  // What was seen is certain. So is the union's limit, unless what was seen shows that it's false.
-  spec most = if union_limit.value() < covered {
-    size.value() - missed
-  } else {
-    min(size.value() - missed, union_limit.value())
-  }
-
-  claim covered <= result.covered.low.value() <= result.covered.size.value()
-  claim result.covered.size.value() <= result.covered.high.value() <= most
-  claim result.covered.is_exact == (covered == most)
+  claim is_within_limits(result.covered, size.value(), covered, missed, union_limit.value())
 
   at_least = nat(covered)
   not_missed = minus(size, nat(missed))
@@ -138,4 +128,17 @@ pub spec fn adds_up(coverage: Coverage, size: Int) -> Bool {
     and coverage.covered.low.value() + coverage.missed.high.value() == size
     and coverage.covered.high.value() + coverage.missed.low.value() == size
     and coverage.covered.is_exact == coverage.missed.is_exact
+}
+
+// What was seen is certain. So is the union's limit, unless what was seen shows that it's false.
+pub spec fn is_within_limits(
+  estimate: Estimate,
+  size: Int,
+  covered: Int,
+  missed: Int,
+  union_limit: Int,
+) -> Bool {
+  most = if union_limit < covered { size - missed } else { min(size - missed, union_limit) }
+  covered <= estimate.low.value() <= estimate.size.value() <= estimate.high.value() <= most
+    and estimate.is_exact == (covered == most)
 }

@@ -1,0 +1,148 @@
+// The laws about targets, for any mix of calls with any sets. Each follows one name, while other
+// targets come and go.
+
+part of proved
+
+pub type Call = add(AnySet) | watch(Text, AnySet, Capacity) | drop(Text)
+
+// A target as it was given, and the number of sets that had been accepted by then.
+pub data Watch { set: AnySet, capacity: Capacity, earlier: Size }
+
+// The sets that were accepted, and the target that has the name at the end, if any.
+pub data History { accepted: List<AnySet>, watch: Watch? }
+
+pub data Examples { history: History, covered: List<Int>, missed: List<Int> }
+
+// Whatever the sets answer, each covered example is in the target and in some accepted set. Each
+// missed one is in the target and in no set that was accepted since it was watched, or in none at
+// all if the earlier ones state their true sizes.
+pub fn target_examples_of(
+  calls: [Call],
+  capacity: Capacity,
+  seed: Int,
+  name: Text,
+  count: Size,
+) -> Examples {
+  claim if succeeds {
+    result.history.watch is some(watch)
+      and result.covered.all_distinct(element => element)
+      and result.missed.all_distinct(element => element)
+      and (every element in result.covered {
+        watch.set.members.has(element) and is_covered(element, result.history.accepted)
+      })
+      and every element in result.missed {
+        watch.set.members.has(element) and is_missed(element, watch, result.history.accepted)
+      }
+  }
+
+  (union, history) = make_calls(calls, capacity, seed, name)
+  Examples {
+    history,
+    covered: union.covered_examples(name, count),
+    missed: union.missed_examples(name, count),
+  }
+}
+
+// Makes each call in turn, and goes on after one that fails.
+fn make_calls(
+  calls: [Call],
+  capacity: Capacity,
+  seed: Int,
+  name: Text,
+) -> (Estimator<Int>, History) {
+  claim follows(result.0, result.1.accepted)
+  claim tracks(result.0.targets.get(name), result.1.watch, result.1.accepted)
+
+  var union = Estimator<Int>.new(capacity, seed), accepted = List<AnySet>(), watch: Watch? = none
+  for call in calls {
+    invariant follows(union, accepted) and tracks(union.targets.get(name), watch, accepted)
+
+    match call {
+      :add(set) => {
+        add_watched(edit union, set, accepted, name, watch) catch _ { continue }
+        accepted.push(set)
+      }
+      :watch(other, set, room) => {
+        watch_after(edit union, other, set, room, accepted) catch _ { continue }
+        if other == name {
+          watch = Watch { set, capacity: room, earlier: accepted.size }
+        }
+      }
+      :drop(other) => {
+        union.drop_target(other) catch _ { continue }
+        if other == name { watch = none }
+      }
+    }
+  }
+
+  (union, History { accepted, watch })
+}
+
+fn add_watched(
+  edit union: Estimator<Int>,
+  set: AnySet,
+  accepted: [AnySet],
+  name: Text,
+  watch: Watch?,
+) {
+  proved require follows(union, accepted), tracks(union.targets.get(name), watch, accepted)
+  claim if succeeds { follows(union, accepted + [set]) } else { follows(union, accepted) }
+  claim if succeeds { tracks(union.targets.get(name), watch, accepted + [set]) }
+  claim if fails { identical(union.targets, old union.targets) }
+
+  add_to(edit union, set, accepted)
+}
+
+fn watch_after(
+  edit union: Estimator<Int>,
+  name: Text,
+  set: AnySet,
+  capacity: Capacity,
+  accepted: [AnySet],
+) {
+  proved require follows(union, accepted)
+  claim follows(union, accepted)
+  claim if fails { identical(union, old union) }
+  claim every other: Text {
+    other == name or identical(union.targets.get(other), (old union.targets).get(other))
+  }
+
+  claim if succeeds {
+    tracks(union.targets.get(name), Watch { set, capacity, earlier: accepted.size }, accepted)
+  }
+
+  // At the full rate, the sample is as large as the union, so it has every element.
+  proof if state_true_sizes(accepted) {
+    pigeonhole(union.held, each => each.element, union_of(accepted))
+  }
+
+  union.watch(name, set, capacity)
+}
+
+// How what's held under a name stands to the target that was given, and to the accepted sets.
+spec fn tracks(held: Target<Int>?, given: Watch?, accepted: [AnySet]) -> Bool {
+  target = held else return given is none
+  watch = given else return false
+  watch.earlier <= accepted.size
+    and target.size == watch.set.stated_size
+    and target.probes.size == min(watch.set.stated_size.value(), watch.capacity)
+    and target.elements().all_distinct(element => element)
+    and every probe in target.probes {
+      watch.set.members.has(probe.element)
+        and if probe.is_covered {
+          is_covered(probe.element, accepted)
+        } else {
+          is_missed(probe.element, watch, accepted)
+        }
+    }
+}
+
+spec fn is_missed(element: Int, watch: Watch, accepted: [AnySet]) -> Bool {
+  (every at, set in accepted { at < watch.earlier or not set.members.has(element) })
+    and if trusts_rightly(watch, accepted) { not is_covered(element, accepted) }
+}
+
+// The sets that came before the target state their true sizes.
+spec fn trusts_rightly(watch: Watch, accepted: [AnySet]) -> Bool {
+  every at, set in accepted { at >= watch.earlier or states_true_size(set) }
+}
