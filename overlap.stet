@@ -141,7 +141,15 @@ pub fn Estimator.add<Element: Key + Copy + Owned, S: ImplicitSet of Element>(edi
   @halvings = thin(edit @held, @halvings, @capacity)
   @total_size = @total_size.add(size)
   if size.compare(@largest_size) > 0 { @largest_size = size }
-  for _, edit target in @targets { target.cover(set) }
+  cover_targets(edit @targets, set)
+}
+
+// This loop is kept out of `add`, so that a proof can compare two adds with different targets.
+fn cover_targets<Element: Key + Copy + Owned, S: ImplicitSet of Element>(
+  edit watched: Map<Text, Target<Element>>,
+  set: S,
+) {
+  for _, edit target in watched { target.cover(set) }
 }
 
 // Samples a set at the current rate. It stops at one more than the capacity, which is sure to

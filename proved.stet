@@ -7,9 +7,10 @@ part proofs/targets
 import big { Nat }
 import random { Rng }
 import ./overlap {
-  BadSet, Bits, Capacity, Confidence, Estimate, Estimator, GridBox, ImplicitSet, Pattern, Point,
-  has_no_repeats,
+  BadSet, Bits, Capacity, Confidence, Coverage, Estimate, Estimator, GridBox, ImplicitSet, Pattern,
+  Point, has_no_repeats,
 }
+import ./sampling/coverage { adds_up }
 import ./sampling/depths { deepest }
 import ./sampling/sets { draw_another }
 import ./sampling/targets { Target }

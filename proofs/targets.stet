@@ -35,12 +35,86 @@ pub fn target_examples_of(
       }
   }
 
+  // All of a target that fits can be listed.
+  claim if succeeds
+      and result.history.watch is some(watch)
+      and fits(watch, result.history.accepted) {
+    truth = number_covered(watch, result.history.accepted)
+    result.covered.size == min(count, truth)
+      and result.missed.size == min(count, watch.set.members.size - truth)
+  }
+
   (union, history) = make_calls(calls, capacity, seed, name)
+  proof if union.targets.get(name) is some(target) and history.watch is some(watch) {
+    count_probes(target, watch, history.accepted)
+  }
+
   Examples {
     history,
     covered: union.covered_examples(name, count),
     missed: union.missed_examples(name, count),
   }
+}
+
+pub data Counts { history: History, coverage: Coverage }
+
+// A target that fits is counted exactly, whatever the later sets say. Given true sizes, nothing is
+// called exact unless it's right.
+pub fn coverage_of(
+  calls: [Call],
+  capacity: Capacity,
+  seed: Int,
+  name: Text,
+  confidence: Confidence,
+) -> Counts {
+  claim if succeeds {
+    accepted = result.history.accepted
+    covered = result.coverage.covered
+    result.history.watch is some(watch)
+      and adds_up(result.coverage, watch.set.stated_size.value())
+      and (if fits(watch, accepted) {
+        covered.is_exact and is_just(covered, number_covered(watch, accepted))
+      })
+      and if covered.is_exact and states_true_size(watch.set) and state_true_sizes(accepted) {
+        is_just(covered, number_covered(watch, accepted))
+      }
+  }
+
+  (union, history) = make_calls(calls, capacity, seed, name)
+  proof if union.targets.get(name) is some(target) and history.watch is some(watch) {
+    count_probes(target, watch, history.accepted)
+  }
+
+  Counts { history, coverage: union.coverage(name, confidence) }
+}
+
+// Two estimators that differ only in their targets still do after each is given a set, which both
+// accept or both refuse for the same reason. Their answers about the union are the same.
+pub fn add_to_both(
+  edit one: Estimator<Int>,
+  edit other: Estimator<Int>,
+  set: AnySet,
+) -> (BadSet?, BadSet?) {
+  proved require one.has_same_union(other)
+  claim result.0 == result.1 and one.has_same_union(other)
+
+  (refusal(edit one, set), refusal(edit other, set))
+}
+
+pub proof fn answers_ignore_targets(
+  one: Estimator<Int>,
+  other: Estimator<Int>,
+  confidence: Confidence,
+  count: Size,
+) {
+  require one.has_same_union(other)
+  claim one.estimate(confidence) == other.estimate(confidence)
+  claim one.examples(count) == other.examples(count)
+}
+
+inline fn refusal(edit union: Estimator<Int>, set: AnySet) -> BadSet? {
+  union.add(set) catch problem { return problem }
+  none
 }
 
 // Makes each call in turn, and goes on after one that fails.
@@ -117,6 +191,46 @@ fn watch_after(
   }
 
   union.watch(name, set, capacity)
+}
+
+// The probes that are covered, and those that are missed, are no more than there truly are. Nor are
+// the covered elements more than the union has.
+proof fn count_probes(target: Target<Int>, watch: Watch, accepted: [AnySet]) {
+  require tracks(target, watch, accepted)
+
+  spec seen_covered = target.probes.filter(probe => probe.is_covered)
+  spec seen_missed = target.probes.filter(probe => not probe.is_covered)
+  spec covered = watch.set.members.filter(element => is_covered(element, accepted))
+  spec missed = watch.set.members.filter(element => not is_covered(element, accepted))
+  claim seen_covered.size <= number_covered(watch, accepted)
+  claim if trusts_rightly(watch, accepted) {
+    seen_missed.size <= watch.set.members.size - number_covered(watch, accepted)
+  }
+
+  claim if states_true_size(watch.set) {
+    number_covered(watch, accepted) <= union_of(accepted).size
+  }
+
+  pigeonhole(seen_covered, probe => probe.element, covered)
+  if trusts_rightly(watch, accepted) { pigeonhole(seen_missed, probe => probe.element, missed) }
+  if states_true_size(watch.set) { pigeonhole(covered, element => element, union_of(accepted)) }
+}
+
+spec fn number_covered(watch: Watch, accepted: [AnySet]) -> Int {
+  watch.set.members.count(element => is_covered(element, accepted))
+}
+
+// The target has no more elements than its capacity, and it and the earlier sets state true sizes.
+spec fn fits(watch: Watch, accepted: [AnySet]) -> Bool {
+  watch.set.members.size <= watch.capacity
+    and states_true_size(watch.set)
+    and trusts_rightly(watch, accepted)
+}
+
+spec fn is_just(estimate: Estimate, truth: Int) -> Bool {
+  estimate.low.value() == truth
+    and estimate.size.value() == truth
+    and estimate.high.value() == truth
 }
 
 // How what's held under a name stands to the target that was given, and to the accepted sets.
