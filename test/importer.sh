@@ -23,12 +23,17 @@ Numbers is ImplicitSet {
 
 fn main() {
   var numbers = Estimator<Nat>.new(capacity: 100, seed: 1)
+  numbers.watch("wider", Numbers { width: 101 }, capacity: 100)
   numbers.add(Numbers { width: 100 })
   Console.print("{numbers.estimate()}, such as {numbers.examples(1)}")
+  Console.print("{numbers.coverage("wider").missed}, such as {numbers.missed_examples("wider", 1)}")
 
   var strings = Estimator<Bits>.new(capacity: 100, seed: 1)
   strings.add(Pattern.parse("1??"))
+  strings.watch("even", Pattern.parse("??0"), capacity: 4)
   Console.print("{strings.estimate()}, such as {strings.examples(1)}")
+  Console.print("{strings.coverage("even").covered}, such as {strings.covered_examples("even", 1)}")
+  strings.drop_target("even")
 }
 END
 

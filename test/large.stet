@@ -43,6 +43,38 @@ fn full_sample() -> Estimate {
   union.estimate()
 }
 
+// The boxes cover the first half of the target.
+fn watched_boxes(count: Size) -> Estimate {
+  var union = Estimator<Point>.new(100, 1)
+  union.watch("a", GridBox([(0, 2 * count - 1), (1, 1 << 30)]), 10_000)
+  for at in 0..count { union.add(GridBox([(at, at), (1, 1 << 30)])) }
+  union.coverage("a").covered
+}
+
+fn full_target() -> Estimate {
+  var union = Estimator<Point>.new(10, 1)
+  union.watch("a", GridBox([(1, 1000), (1, 1000)]), 1_000_000)
+  union.add(GridBox([(1, 1 << 40), (1, 600)]))
+  if union.missed_examples("a", 1_000_000).size != 400_000 { fail Miss { stream: "the examples" } }
+  union.coverage("a").missed
+}
+
+fn wide_target(width: Size) -> Estimate {
+  var union = Estimator<Bits>.new(10, 1)
+  union.watch("a", Pattern.parse("?".repeat(width)), 1000)
+  union.add(Pattern.parse("1" + "?".repeat(width - 1)))
+  union.coverage("a").missed
+}
+
+// Each target has ten numbers. All but the last are dropped.
+fn many_targets(count: Size) -> Estimate {
+  var union = Estimator<Point>.new(10, 1)
+  for at in 0..=count { union.watch("{at}", GridBox([(at, at + 9)]), 10) }
+  union.add(GridBox([(0, count + 2)]))
+  for at in 0..count { union.drop_target("{at}") }
+  union.coverage("{count}").covered
+}
+
 fn main() {
   one = Nat.from_u64(1)
   check("100,000 boxes", Nat.from_u64(100_099).shl(90), () => sliding_boxes(100_000, 10_000))
@@ -53,4 +85,8 @@ fn main() {
     () => patterns(20, 100_000, 10_000),
   )
   check("a million points that just fit", Nat.from_u64(1_000_000), () => full_sample())
+  check("a target under 100,000 boxes", Nat.from_u64(100_000).shl(30), () => watched_boxes(100_000))
+  check("a target of a million points that just fits", Nat.from_u64(400_000), () => full_target())
+  check("a target of a million bits", one.shl(999_999), () => wide_target(1_000_000))
+  check("100,000 targets", Nat.from_u64(3), () => many_targets(100_000))
 }
