@@ -422,9 +422,20 @@ pub fn Estimator.watch<Element: Key + Copy + Owned, S: ImplicitSet of Element>(
 
   // Examples are then an even choice, even if the set tends to draw some elements first.
   rng.shuffle(edit elements)
-  covered = Set.of(@held.filter(each => set.has(each.element)).map(each => each.element))
-  @targets.put(name, Target.new(size, elements, covered))
+  @targets.put(name, Target.new(size, elements, held_members(set, @held)))
   @target_rng = rng
+}
+
+// Returns the held elements that a set has.
+fn held_members<Element: Key + Copy + Owned, S: ImplicitSet of Element>(
+  set: S,
+  held: [Held<Element>],
+) -> Set<Element> {
+  claim every element: Element {
+    result.has(element) == (set.has(element) and holds(held, element))
+  }
+
+  Set.of(held.filter(each => set.has(each.element)).map(each => each.element))
 }
 
 // Forgets a target, which frees its name and its memory.
