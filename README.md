@@ -1,5 +1,5 @@
 # overlap
-Estimates how many distinct elements a stream of huge, overlapping sets covers, such as the packets that some filter rules block or the configurations that a test suite tries. It never lists a set, and keeps only a sample of a size that you choose.
+Estimates how many distinct elements a stream of huge, overlapping sets covers, such as the packets that some filter rules block or the configurations that a test suite tries. It never lists a set, and keeps only a sample of a size that you choose. It can also say how much of a [target](#targets) the sets cover, and name elements that they miss.
 
 Add it to your program with `stet add PATH/TO/overlap me/overlap`.
 
@@ -22,7 +22,7 @@ fn main() {
 | Call | What it does |
 |-|-|
 | `Estimator<Element>.new(capacity, seed)` | Starts an empty union, whose sample holds at most `capacity` elements, which has to be at least 1. The same seed and sets give the same answers. |
-| `add(set)` | Adds a set, which is never needed again. It fails with a `BadSet`, and leaves the sample and the estimate as they were, if it finds that the set's answers disagree. |
+| `add(set)` | Adds a set, which is never needed again. It fails with a `BadSet`, and leaves the sample, the estimate and the targets as they were, if it finds that the set's answers disagree. |
 | `estimate(confidence = 0.95)` | Returns `size`, the range `low` to `high`, and `is_exact`. The confidence has to be above 0 and below 1. The numbers are `big.Nat`s, so 2^100000 is fine. |
 | `examples(count)` | Returns up to `count` different elements of the union, chosen evenly from the sample. |
 | `sample_size()`, `halvings` | How many elements are held, and the sampling rate, which is 2^-halvings. |
@@ -70,6 +70,55 @@ The rate never rises, so over a long stream, unlucky overflows leave a tiny samp
 
 Each `add` tests every held element once, or twice if the set is about as small as the sample or smaller, and draws up to `capacity` + 1 new ones. With a capacity of 10,000, 100,000 boxes or 200-bit patterns take about 2 seconds. A set that's sampled in full has to be drawn until each of its n elements has come up, which takes about n ln n draws.
 
+## Targets
+The union's sample may have nothing in the subnet or the district that you care about. Watch that as a target, and it gets a sample of its own. A target is any kind of set. It adds nothing to the union, and changes none of its answers. You can watch any number, and they may overlap.
+
+```stet
+import me/overlap { Estimator, GridBox, Point }
+
+fn main() {
+  var union = Estimator<Point>.new(capacity: 10_000, seed: 1)
+  union.watch("block", GridBox([(1, 10), (1, 10)]), capacity: 100)
+  union.watch("district", GridBox([(1, 1000), (1, 1000)]), capacity: 10_000)
+  union.add(GridBox([(1, 1_000_000), (1, 8)]))
+  union.add(GridBox([(2, 750), (1, 1_000_000)]))
+
+  Console.print("{union.coverage("block").missed}")  // exactly 2
+  Console.print("{union.missed_examples("block", 5)}")  // [[1, 10], [1, 9]]
+
+  district = union.coverage("district")
+  Console.print("{district.covered}")  // about 753600 (741772 to 765178)
+  Console.print("{district.share.value}")  // 0.7536
+}
+```
+
+| Call | What it does |
+|-|-|
+| `watch(name, set, capacity)` | Starts to watch a set, which is never needed again, by holding up to `capacity` of its elements. That has to be at least 1. It fails with a `CantWatch`, which is `name_in_use`, `too_late` or `bad_set(BadSet)`, checked in that order. |
+| `coverage(name, confidence = 0.95)` | Returns `covered` and `missed`, which are estimates like the union's and add up to the target's size, and the covered `share`, whose `value`, `low` and `high` are floats from 0 to 1. An empty target's share is 1. |
+| `missed_examples(name, count)`, `covered_examples(name, count)` | Return up to `count` different elements, chosen evenly from those held for the target. |
+| `drop_target(name)` | Frees the target's name and memory. |
+
+All but `watch` fail with `UnknownTarget` if no target has the name. A failure changes no later answer, and a target's answers stay the same until the next set is accepted.
+
+**When to watch.** Watch before you add any sets, if you can. You can still do it while `halvings` is 0, since the sample then holds the whole union. The earlier sets count too, but their stated sizes are trusted, so if one was too low, its other elements look missed. Once the rate has dropped it's too late, even if the union's size is still called exact.
+
+**What capacity to choose.** If you can afford to, make it at least the target's size. The target is then counted exactly, and all of its elements can be listed, however large the union is. Otherwise go by this table, which depends on neither the target's size nor the union's capacity.
+
+| Capacity | The widest 95% range is about | If no held element is missed, it allows |
+|-|-|-|
+| 1,000 | ±4.3% of the target | 0.37% to be missed |
+| 10,000 | ±1.4% | 0.037% |
+| 100,000 | ±0.43% | 0.0037% |
+
+So a large target with no missed examples may still have a small gap. It's only sure to be fully covered if `missed` is exactly 0.
+
+An answer is cut to what's certain. Covered and missed are each at least the number of held elements seen to be so. Covered is at most the sum of the sets' sizes, and at most the union's size until the rate drops, unless what was seen shows that a size is false. An answer is called exact only when those limits meet.
+
+As for the union, the confidence is that of one answer, and assumes that you don't choose the sets by looking at the answers. **If you add sets to cover a large target's missed examples, its estimate will be too hopeful,** since those are the very elements that it counts. The examples stay right, and so do all the answers about a target that fits.
+
+Watching draws the target's elements as `add` draws a set's, and tests each element of the union's sample once or twice. Each `add` then also tests every target's held elements that are still missed. A target with a capacity of 10,000 adds about 2 seconds to 100,000 boxes.
+
 ## What's proved
 **The union.** A stream may go on after a refused set, and the union is that of the accepted ones.
 - While the union fits in the sample, its size is exact, the rate hasn't dropped, and `examples` can give all of it. No size is called exact unless it's right. These assume that the accepted sets state their true sizes.
@@ -80,6 +129,13 @@ Each `add` tests every held element once, or twice if the set is about as small 
 **The estimate.**
 - Once the rate has dropped, the estimate is the sample's size times 2^halvings. Its range is the one worked out for that sample, the capacity and the caller's confidence. The formula for the range is only tested.
 - Both are then cut to what's certain: above the capacity, no less than the largest set, and no more than the sum of the sets. That never cuts off a size within those limits, and the estimate stays inside its range.
+
+**Targets.** These hold after any mix of adding, watching and dropping, including calls that fail.
+- Every covered example is in its target and in some accepted set. Every missed example is in its target and in no set that was accepted since the watch. If the earlier sets state their true sizes, it's in none of those either. No example comes twice.
+- A target holds as many elements as its capacity and its size allow. If it fits, it's counted exactly and all of it can be listed, provided that it and the earlier sets state their true sizes. If all the sizes are true, no count is called exact unless it's right.
+- Covered and missed add up to the target's size, as do one's low end and the other's high end. Each keeps to the certain limits, and is called exact just when they meet. Where the estimate and its range fall within those limits is only tested, and so is the share.
+- With or without targets, `add` accepts and refuses the same sets, and the union has the same estimates and examples.
+- A name in use, too late and an unknown name are each reported just when they apply, and a call about a target that fails changes nothing. That a target is refused for the same faults as an added set, and no others, is only tested.
 
 **Refusals.**
 - A set is only refused if it drew an element that it doesn't have, was seen to have more elements than its size, or drew nothing but repeats for 64 times as long as a new element should take. It's given at most 128 times as long.
@@ -92,15 +148,16 @@ Each `add` tests every held element once, or twice if the set is about as small 
 - A pattern has just the strings that match it bit by bit, its size is the number of those, and it only draws those.
 - `Bits` keeps and prints the bits that it was given, and two are equal just when their bits are.
 
-No index or arithmetic in the package goes out of range. A few stated assumptions, such as that 128 bits fit in a float, are checked at run time, and so are a capacity, a confidence, the count for `examples` and the position for `is_set`. A wrong one panics. No set can be needed again, since an Estimator has nowhere to keep one.
+No index or arithmetic in the package goes out of range. A few stated assumptions, such as that 128 bits fit in a float or that a part of a target is no larger than the whole, are checked at run time, and so are a capacity, a confidence, a count of examples and the position for `is_set`. A wrong one panics. No set can be needed again, since an Estimator has nowhere to keep one.
 
-**Where the proofs stop.** They're about calls that return. Adding a box or a pattern is proved to end, though a draw from a side of 2^63 or more points panics if 128 tries all miss it, which has a chance of 2^-128 at most. The laws about whole streams, how far the rate drops and when a set is refused are in proved.stet, for arbitrary sets of Ints. The claims on `add` itself are also proved for boxes, patterns and the demo's discs. test/importer.sh checks that another program can add the package and prove it with a set of its own.
+**Where the proofs stop.** They're about calls that return. Adding a box or a pattern is proved to end, though a draw from a side of 2^63 or more points panics if 128 tries all miss it, which has a chance of 2^-128 at most. The laws about whole streams, how far the rate drops and when a set is refused are in proved.stet, and those about targets in proofs/targets.stet, for arbitrary sets of Ints. The claims on `add` itself are also proved for boxes, patterns and the demo's discs, and those on `watch` for boxes and patterns. test/importer.sh checks that another program can add the package and prove it with a set of its own.
 
 ## What's only tested
 Everything about chance is only tested.
 - An element that many sets cover counts no more than any other. The tests compare the sample with a plain version that tosses a coin for every element.
-- Estimates are centered on the truth, unless the certain limits cut them, and ranges hold it as often as they say. The argument for the range is in sampling/estimates.stet.
-- Boxes, patterns and `examples` choose evenly.
+- Estimates are centered on the truth, unless the certain limits cut them, and ranges hold it as often as they say. The argument for the union's range is in sampling/estimates.stet, and for a target's in sampling/coverage.stet.
+- A target's range is as narrow as this page says.
+- Boxes, patterns and all the calls that give examples choose evenly.
 - An honest set doesn't repeat itself for long enough to be refused. If it draws evenly, the proved number of tries puts that chance below e^-64 for each element that's drawn.
 
 So are the default confidence of 95%, that a box or a pattern is never seen to outgrow its size, and how an estimate is rounded when it's printed.

@@ -116,3 +116,14 @@ test "a tiny share's high end is only 0 if nothing can be covered" {
   expect coverage_from_sample(nat(1).shl(100_000), 0, 10, nat(8), 0.95).share.high > 0.0
   expect coverage_from_sample(nat(1).shl(100_000), 0, 10, nat(0), 0.95).share.high == 0.0
 }
+
+test "a range is as narrow as the README's table says" {
+  (capacity, margin, gap) =
+    each((1000, 0.043, 0.0037), (10_000, 0.014, 0.000_37), (100_000, 0.0043, 0.000_037))
+  size = nat(1 << 50)
+  expect unlimited(size, capacity, 0).share.low >= 1.0 - gap
+  for missed in 0..=capacity by capacity / 100 {
+    share = unlimited(size, capacity - missed, missed).share
+    expect share.high - share.low <= 2.0 * margin
+  }
+}

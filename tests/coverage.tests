@@ -164,3 +164,18 @@ test "a target leaves the README's first example as it was" {
   expect "{union.estimate()}" == "about 3.02e12 (2.87e12 to 3.17e12)"
   expect union.examples(2) == [[350_845, 1_411_977], [778_858, 669_907]]
 }
+
+test "the README's example of targets prints what it says" {
+  var union = Estimator<Point>.new(capacity: 10_000, seed: 1)
+  union.watch("block", GridBox([(1, 10), (1, 10)]), capacity: 100)
+  union.watch("district", GridBox([(1, 1000), (1, 1000)]), capacity: 10_000)
+  union.add(GridBox([(1, 1_000_000), (1, 8)]))
+  union.add(GridBox([(2, 750), (1, 1_000_000)]))
+  expect "{union.coverage("block").missed}" == "exactly 2"
+  expect union.missed_examples("block", 5) == [[1, 10], [1, 9]]
+
+  // The true number is 751,008.
+  district = union.coverage("district")
+  expect "{district.covered}" == "about 753600 (741772 to 765178)"
+  expect district.share.value == 0.7536
+}
