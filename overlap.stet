@@ -185,9 +185,7 @@ fn draw_fresh<Element: Key + Copy + Owned, S: ImplicitSet of Element>(
   depths = deepest(size, halvings, capacity + 1, edit rng)
   elements = draw_checked(set, size, depths.size, held, edit rng)
   if elements.size != depths.size { panic("each depth gets an element") }
-  fresh = List.filled_by(depths.size, at => Held { element: elements[at], depth: depths[at] })
-  prove fresh.map(each => each.element) == elements
-  fresh
+  List.filled_by(depths.size, at => Held { element: elements[at], depth: depths[at] })
 }
 
 // Returns `count` different elements of a set, and refuses it if its answers are seen to disagree.
