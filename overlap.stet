@@ -67,6 +67,9 @@ pub type Estimator<Element: Key + Copy + Owned> {
   internal readonly largest_size: Nat,
   internal readonly total_size: Nat,
 
+  // Nor is it smaller than the most elements that were seen not to fit, when the rate dropped.
+  internal readonly overflow_size: Size,
+
   // Targets have their own generator, so that they can't change the union's draws.
   internal readonly targets: Map<Text, Target<Element>>,
   target_rng: Rng,
@@ -74,7 +77,7 @@ pub type Estimator<Element: Key + Copy + Owned> {
   claim @held.size <= @capacity
   claim every each in @held { each.depth >= @halvings }
   claim @total_size.value() >= max(@largest_size.value(), @held.size)
-  claim if @halvings > 0 { @total_size.value() > @capacity }
+  claim @total_size.value() >= @overflow_size and (@halvings > 0) == (@overflow_size > 0)
 
 // The same seed and the same sets always give the same answers.
 pub fn Estimator.new(capacity: Capacity, seed: Int) -> Estimator<Element> {
@@ -88,6 +91,7 @@ pub fn Estimator.new(capacity: Capacity, seed: Int) -> Estimator<Element> {
     rng: random.new(seed),
     largest_size: Nat.zero(),
     total_size: Nat.zero(),
+    overflow_size: 0,
     targets: Map(),
     target_rng: random.stream(seed, 1),
   }
@@ -112,6 +116,8 @@ pub fn Estimator.add<Element: Key + Copy + Owned, S: ImplicitSet of Element>(edi
 
   // The rate only drops if there are known to be more elements than the sample can hold.
   claim if @halvings > old @halvings { outside.size + set.size().value() > @capacity }
+  claim @overflow_size
+    == max(old @overflow_size, if @halvings > old @halvings { @capacity + 1 } else { 0 })
 
   // Until it does, the sample gains the whole set and loses nothing.
   claim if succeeds and @halvings == 0 {
@@ -138,6 +144,7 @@ pub fn Estimator.add<Element: Key + Copy + Owned, S: ImplicitSet of Element>(edi
   size = set.size()
   fresh = draw_fresh(set, size, @held, @halvings, @capacity, edit @rng)
   replace_covered(edit @held, set, fresh)
+  if @held.size > @capacity { @overflow_size = max(@overflow_size, @capacity + 1) }
   @halvings = thin(edit @held, @halvings, @capacity)
   @total_size = @total_size.add(size)
   if size.compare(@largest_size) > 0 { @largest_size = size }
@@ -338,7 +345,7 @@ pub fn Estimator.estimate(self, confidence: Confidence = 0.95) -> Estimate {
 
   // Once the rate has dropped, each held element stands for 2^halvings. The range is the one for
   // this sample, this capacity and the caller's confidence. Both are cut to what's certain.
-  spec least = max(@largest_size.value(), @capacity + 1)
+  spec least = max(@largest_size.value(), @overflow_size)
   spec most = @total_size.value()
   claim if @halvings > 0 {
     result.size.value() == min(max(@held.size * big.power(2, @halvings), least), most)
@@ -353,9 +360,8 @@ pub fn Estimator.estimate(self, confidence: Confidence = 0.95) -> Estimate {
 
   if @halvings == 0 { return estimates.exactly(Nat.from_u64(u64(@held.size))) }
 
-  // The sample has overflowed, so the union is larger than its capacity.
-  overflow = Nat.from_u64(u64(@capacity + 1))
-  at_least = if @largest_size.compare(overflow) > 0 { @largest_size } else { overflow }
+  seen = Nat.from_u64(u64(@overflow_size))
+  at_least = if @largest_size.compare(seen) > 0 { @largest_size } else { seen }
   estimates.from_sample(@held.size, @halvings, @capacity, confidence).within(at_least, @total_size)
 }
 

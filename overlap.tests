@@ -223,6 +223,7 @@ fn thinned(count: Size, capacity: Capacity) -> Estimator<Int> {
     rng: random.new(1),
     largest_size: Nat.from_u64(1),
     total_size: Nat.from_u64(1 << 40),
+    overflow_size: capacity + 1,
     targets: Map(),
     target_rng: random.new(2),
   }
