@@ -337,6 +337,32 @@ proof fn thinning_twice<Element: Owned>(held: [Held<Element>], first: Int, secon
   )
 }
 
+// Changes the most elements that the union's sample may hold. If it has more, the rate drops until
+// it fits. Targets keep their own capacities and elements.
+pub fn Estimator.set_capacity(edit self, capacity: Capacity) {
+  claim terminates
+  claim @capacity == capacity and identical(@targets, old @targets)
+  claim if old @held.size <= capacity { identical(self, Estimator { ..old self, capacity }) }
+
+  // The sample loses just the elements that don't survive the new rate, and gains none.
+  claim identical(@held, (old @held).filter(each => each.depth >= @halvings))
+  claim if has_no_repeats(old @held) { has_no_repeats(@held) }
+
+  // With one halving fewer, it wouldn't have fitted.
+  claim if old @held.size > capacity {
+    @halvings > old @halvings
+      and (old @held).count(each => each.depth >= @halvings - 1) > capacity
+      and @overflow_size == max(old @overflow_size, old @held.size)
+  }
+
+  claim @largest_size == old @largest_size and @total_size == old @total_size
+
+  if @held.size > capacity { @overflow_size = max(@overflow_size, @held.size) }
+  @halvings = thin(edit @held, @halvings, capacity)
+  if capacity < @capacity { @held.shrink_to_fit() }
+  @capacity = capacity
+}
+
 // Estimates the size of the union of the sets so far.
 pub fn Estimator.estimate(self, confidence: Confidence = 0.95) -> Estimate {
   claim result.low.value() <= result.size.value() <= result.high.value()
@@ -345,7 +371,7 @@ pub fn Estimator.estimate(self, confidence: Confidence = 0.95) -> Estimate {
 
   // Once the rate has dropped, each held element stands for 2^halvings. The range is the one for
   // this sample, this capacity and the caller's confidence. Both are cut to what's certain.
-  spec least = max(@largest_size.value(), @overflow_size)
+  spec least = max(@largest_size.value(), max(@overflow_size, @held.size))
   spec most = @total_size.value()
   claim if @halvings > 0 {
     result.size.value() == min(max(@held.size * big.power(2, @halvings), least), most)
@@ -360,7 +386,8 @@ pub fn Estimator.estimate(self, confidence: Confidence = 0.95) -> Estimate {
 
   if @halvings == 0 { return estimates.exactly(Nat.from_u64(u64(@held.size))) }
 
-  seen = Nat.from_u64(u64(@overflow_size))
+  // With a raised capacity, the sample may hold more elements than ever overflowed it.
+  seen = Nat.from_u64(u64(max(@overflow_size, @held.size)))
   at_least = if @largest_size.compare(seen) > 0 { @largest_size } else { seen }
   estimates.from_sample(@held.size, @halvings, @capacity, confidence).within(at_least, @total_size)
 }

@@ -1,0 +1,157 @@
+// Changing the union's capacity, through the names that a user sees.
+
+import big { Nat }
+import overlap { Capacity, Estimate, Estimator, GridBox, Point }
+import ../sampling/spans { Span, span }
+
+// Both ends are included.
+fn numbers(first: Int, last: Int) -> Span { span(first, last - first + 1) }
+
+fn small(n: Nat) -> Int { Int(n.to_u64() else panic("the test's sizes are small")) }
+
+fn is_within(estimate: Estimate, low: Int, high: Int) -> Bool {
+  low <= small(estimate.low) <= small(estimate.size) <= small(estimate.high) <= high
+}
+
+fn estimator_of(sets: [Span], capacity: Capacity, seed: Int) -> Estimator<Int> {
+  var union = Estimator<Int>.new(capacity, seed)
+  for set in sets { union.add(set) }
+  union
+}
+
+fn held(union: Estimator<Int>) -> List<Int> { union.examples(union.sample_size()) }
+
+test "more room keeps a growing union exact" (seed: Int) {
+  var union = estimator_of([numbers(1, 10)], 10, seed)
+  union.set_capacity(100)
+  union.add(numbers(6, 100))
+  expect union.capacity == 100 and union.halvings == 0 and "{union.estimate()}" == "exactly 100"
+  expect union.examples(100).sorted() == List.filled_by(100, at => at + 1)
+  expect union.watch("a", numbers(1, 5), 5) succeeds
+
+  union.add(numbers(101, 101))
+  expect union.halvings > 0 and is_within(union.estimate(), 101, 106)
+}
+
+const forty: List<Span> = [numbers(1, 30), numbers(21, 40)]
+
+test "less room changes nothing if it's enough" (seed: Int) {
+  var union = estimator_of(forty, 100, seed)
+  before = held(union)
+  union.set_capacity(40)
+  expect union.capacity == 40 and union.halvings == 0 and "{union.estimate()}" == "exactly 40"
+  expect held(union) == before
+
+  union.add(numbers(1, 40))
+  expect "{union.estimate()}" == "exactly 40"
+}
+
+test "too little room drops the rate, but what was counted stays certain" (seed: Int) {
+  capacity = each(39, 5, 1)
+  var union = estimator_of(forty, 100, seed)
+  union.set_capacity(capacity)
+  expect union.halvings > 0 and union.sample_size() <= capacity
+  expect held(union).all(element => 1 <= element <= 40)
+  expect is_within(union.estimate(), 40, 50)
+
+  // A set that overflows the smaller sample doesn't undo that.
+  union.add(numbers(1, 30))
+  expect is_within(union.estimate(), 40, 80)
+}
+
+const huge: List<Span> = [numbers(1, 1_000_000_000), numbers(500_000_001, 1_500_000_000)]
+
+fn holds_huge_union(estimate: Estimate) -> Bool {
+  small(estimate.low) <= 1_500_000_000 <= small(estimate.high)
+}
+
+test "a thinned sample still gives a fair estimate" {
+  set_time_limit(120s)
+  var hits = 0, total = 0
+  for seed in 0..200 {
+    var union = estimator_of(huge, 10_000, seed)
+    before = Set.of(held(union))
+    union.set_capacity(1000)
+    expect union.halvings == 21 and 550 <= union.sample_size() <= 900
+    expect before.has_all(Set.of(held(union)))
+    if holds_huge_union(union.estimate()) { hits += 1 }
+    total += small(union.estimate().size)
+  }
+
+  expect hits >= 180 and (F64(total) / 200.0).is_near(1.5e9, 0.02 * 1.5e9)
+}
+
+test "more room gives a better answer about later sets" {
+  set_time_limit(120s)
+  var hits = 0
+  for seed in 0..200 {
+    var union = estimator_of([numbers(1, 1_000_000)], 100, seed)
+    before = copy union
+    union.set_capacity(10_000)
+    expect union.halvings == before.halvings and held(union) == held(before)
+    expect "{union.estimate()}" == "exactly 1000000"
+
+    for set in huge { union.add(set) }
+    expect union.halvings == 18 and 5200 <= union.sample_size() <= 6300
+    if holds_huge_union(union.estimate()) { hits += 1 }
+  }
+
+  expect hits >= 180
+}
+
+test "a raised capacity says nothing about the union's size, and undoes no drop" (seed: Int) {
+  var union = estimator_of(forty, 39, seed)
+  union.set_capacity(each(40, 49, 50, Size.max_items()))
+  expect not union.estimate().is_exact and is_within(union.estimate(), 40, 50)
+  expect small(union.estimate().low) == 40
+  expect union.watch("a", numbers(1, 5), 5) fails :too_late
+}
+
+test "a range is never below the number of elements that are held" (seed: Int) {
+  var union = estimator_of([numbers(1, 2)], 1, seed)
+  union.set_capacity(100)
+  for element in 3..=40 {
+    union.add(numbers(element, element))
+    expect is_within(union.estimate(), union.sample_size(), element)
+  }
+}
+
+test "targets keep their elements when the rate drops" (seed: Int) {
+  var union = Estimator<Int>.new(100, seed)
+  union.watch("a", numbers(1, 20), capacity: 20)
+  union.add(numbers(1, 15))
+  union.set_capacity(5)
+  expect "{union.estimate()}" == "exactly 15" and union.sample_size() <= 5
+  expect "{union.coverage("a").covered}" == "exactly 15"
+  expect union.missed_examples("a", 20).sorted() == [16, 17, 18, 19, 20]
+  expect union.watch("b", numbers(1, 20), 20) fails :too_late
+
+  union.add(numbers(16, 19))
+  expect union.missed_examples("a", 20) == [20]
+}
+
+test "after the drop, a target is limited by the sum of the sets" {
+  var union = estimator_of(forty, 100, each(0..3))
+  union.watch("a", numbers(1, 1_000_000_000_000), 1000)
+  expect small(union.coverage("a").covered.high) == 40
+
+  union.set_capacity(39)
+  expect small(union.coverage("a").covered.high) == 50
+}
+
+test "the same capacity leaves the README's first example as it was" {
+  var union = Estimator<Point>.new(capacity: 10_000, seed: 1)
+  for sides in [[(1, 60), (1, 100)], [(41, 100), (1, 100)]] {
+    union.add(GridBox(sides))
+    union.set_capacity(10_000)
+  }
+
+  expect "{union.estimate()}" == "exactly 10000"
+  for sides in [[(1, 1_000_000), (1, 2_000_000)], [(1, 2_000_000), (1, 1_000_000)]] {
+    union.add(GridBox(sides))
+    union.set_capacity(10_000)
+  }
+
+  expect "{union.estimate()}" == "about 3.02e12 (2.87e12 to 3.17e12)"
+  expect union.examples(2) == [[350_845, 1_411_977], [778_858, 669_907]]
+}
