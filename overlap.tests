@@ -157,6 +157,10 @@ fn PlainSample.add(edit self, set: Span, capacity: Int, edit rng: Rng) {
     if rng.below(1 << @halvings) == 0 { @held.push(element) }
   }
 
+  @fit(capacity, edit rng)
+}
+
+fn PlainSample.fit(edit self, capacity: Int, edit rng: Rng) {
   while @held.size > capacity {
     @halvings += 1
     @held.retain(_ => rng.below(2) == 0)
@@ -193,6 +197,31 @@ test "rates, sample sizes and held elements come up as often as with real coins"
 
     var plain = PlainSample {}
     for each in uneven { plain.add(each, capacity, edit rng) }
+    plain_shapes.increment((plain.halvings, plain.held.size))
+    for element in plain.held { plain_elements.increment(element) }
+  }
+
+  expect_alike(our_shapes, plain_shapes)
+  expect_alike(our_elements, plain_elements)
+}
+
+test "they still do if the capacity changes after each set" {
+  // The first of these ends by thinning a sample that had the whole union.
+  capacities = each([40, 40, 40, 40, 40, 6], [2, 30, 5, 20, 3, 9], [20, 12, 8, 30, 30, 2])
+  var rng = random.new(-1)
+  var our_shapes = Map<(Int, Int), Int>(), plain_shapes = Map<(Int, Int), Int>()
+  var our_elements = Map<Int, Int>(), plain_elements = Map<Int, Int>()
+  for seed in 0..4000 {
+    var union = Estimator<Int>.new(10, seed), plain = PlainSample {}
+    for at, set in uneven {
+      union.add(set)
+      union.set_capacity(capacities[at])
+      plain.add(set, if at == 0 { 10 } else { capacities[at - 1] }, edit rng)
+      plain.fit(capacities[at], edit rng)
+    }
+
+    our_shapes.increment((union.halvings, union.sample_size()))
+    for element in union.elements() { our_elements.increment(element) }
     plain_shapes.increment((plain.halvings, plain.held.size))
     for element in plain.held { plain_elements.increment(element) }
   }

@@ -72,7 +72,8 @@ pub fn from_sample(
 //   since a low end under 1 becomes 0, and a count that's too high at one is so at the fastest.
 // - The high end can only be too low if m > 2 * exponent. One miss covers all the rates with
 //   m > 2 * (capacity + exponent), since a sample that fits at one also fits at the slowest.
-// On each side, that leaves no more rates than the capacity has bits.
+// On each side, that leaves no more rates than the capacity has bits. Earlier capacities don't
+// matter, since all that this asks of the sample is that it fits now.
 fn ways_to_miss(capacity: Size) -> Int { 2 * (u64(capacity).bit_width() + 1) }
 
 // Returns x * 2^halvings, rounded down. That's safe at either end, as a size is a whole number.

@@ -66,16 +66,19 @@ test "certain limits cut the range, and may move the estimate" {
 // Returns the probability that a count with this mean fits and gets a range that misses. It uses
 // Poisson's law, which is what the count follows in a huge union.
 fn chance_of_missing(mean: F64, capacity: Size, confidence: Confidence) -> F64 {
-  truth = nat(u64(mean.ldexp(30).to_int() else panic("the mean is small")))
   var chance = 0.0
   for count in 0..=capacity {
-    estimate = from_sample(count, 30, capacity, confidence)
-    if truth.compare(estimate.low) < 0 or truth.compare(estimate.high) > 0 {
-      chance += (F64(count) * mean.ln() - mean - F64(count + 1).ln_gamma()).exp()
-    }
+    chance += chance_of_missing_with(count, mean, capacity, confidence)
   }
 
   chance
+}
+
+fn chance_of_missing_with(count: Size, mean: F64, capacity: Size, confidence: Confidence) -> F64 {
+  truth = nat(u64(mean.ldexp(30).to_int() else panic("the mean is small")))
+  estimate = from_sample(count, 30, capacity, confidence)
+  if truth.compare(estimate.low) >= 0 and truth.compare(estimate.high) <= 0 { return 0.0 }
+  (F64(count) * mean.ln() - mean - F64(count + 1).ln_gamma()).exp()
 }
 
 test "the misses at all rates together are as rare as was promised" {
@@ -85,6 +88,22 @@ test "the misses at all rates together are as rare as was promised" {
   var chance = 0.0
   for doublings in -25..15 {
     chance += chance_of_missing(mean.ldexp(doublings), capacity, confidence)
+  }
+
+  expect 0.0 < chance <= 1.0 - confidence
+}
+
+// A caller who looks at the answers could lower the capacity to whatever the sample holds.
+test "they still are if each count gets the capacity that makes its range narrowest" {
+  confidence = each(0.5, 0.95, 0.9999)
+  mean = each(1.0, 1.2, 1.4, 1.7)
+  var chance = 0.0
+  for doublings in -25..15 {
+    at_rate = mean.ldexp(doublings)
+    most = (2.0 * at_rate).to_int() else panic("the mean is small")
+    for count in 0..most + 100 {
+      chance += chance_of_missing_with(count, at_rate, max(count, 1), confidence)
+    }
   }
 
   expect 0.0 < chance <= 1.0 - confidence

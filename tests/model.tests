@@ -7,7 +7,14 @@ import ../sampling/spans { Liar, Span, span }
 
 type Few = Int where 0 <= it <= 24
 type Name = red | green | blue
-type Step = add(Few, Few) | add_stray | watch(Name, Few, Few, Few) | watch_stray(Name) | drop(Name)
+
+type Step =
+  | add(Few, Few)
+  | add_stray
+  | watch(Name, Few, Few, Few)
+  | watch_stray(Name)
+  | drop(Name)
+  | set_capacity(Few)
 
 // It has every element that the other sets do, but draws none of them.
 const stray = Liar { sized: span(0, 1 << 40), tested: span(0, 100), drawn: span(-5, 5) }
@@ -18,10 +25,9 @@ type Model {
   capacity: Int,
   union: Set<Int> = Set(),
   sum_of_sizes: Int = 0,
+  has_overflowed: Bool = false,
   targets: Map<Name, ListedTarget> = Map(),
 }
-
-fn Model.is_too_late(self) -> Bool { @union.size > @capacity }
 
 fn listed(start: Int, count: Size) -> List<Int> { List.filled_by(count, at => start + at) }
 
@@ -38,7 +44,7 @@ fn take_step(edit union: Estimator<Int>, edit model: Model, step: Step) {
     :watch(name, _, _, _) | :watch_stray(name) if model.targets.has(name) => {
       expect union.watch(name.name, span(0, 5), 5) fails :name_in_use
     }
-    :watch(name, _, _, _) | :watch_stray(name) if model.is_too_late() => {
+    :watch(name, _, _, _) | :watch_stray(name) if model.has_overflowed => {
       expect union.watch(name.name, span(0, 5), 5) fails :too_late
     }
     :watch(name, start, count, room) => {
@@ -51,7 +57,28 @@ fn take_step(edit union: Estimator<Int>, edit model: Model, step: Step) {
     } else {
       union.drop_target(name.name)
     }
+    :set_capacity(room) => {
+      union.set_capacity(room + 1)
+      model.capacity = room + 1
+    }
   }
+
+  if model.union.size > model.capacity { model.has_overflowed = true }
+}
+
+fn expect_same_union(union: Estimator<Int>, model: Model) {
+  held = Set.of(union.examples(100))
+  expect union.capacity == model.capacity and held.size == union.sample_size() <= model.capacity
+  expect model.union.has_all(held) and (union.halvings > 0) == model.has_overflowed
+
+  // A range that's as good as certain can only miss if one of the limits that cut it is false.
+  estimate = union.estimate(1.0.nextafter(0.0))
+  expect held.size
+    <= small(estimate.low)
+    <= model.union.size
+    <= small(estimate.high)
+    <= model.sum_of_sizes
+  expect model.has_overflowed or (estimate.is_exact and held == model.union)
 }
 
 fn expect_agreement(union: Estimator<Int>, model: Model, name: Name) {
@@ -75,7 +102,7 @@ fn expect_agreement(union: Estimator<Int>, model: Model, name: Name) {
   expect small(covered.high) + small(missed.low) == size
 
   var most = min(size - seen_missed.size, model.sum_of_sizes)
-  if not model.is_too_late() { most = min(most, model.union.size) }
+  if not model.has_overflowed { most = min(most, model.union.size) }
   expect seen_covered.size
     <= small(covered.low)
     <= small(covered.size)
@@ -86,17 +113,24 @@ fn expect_agreement(union: Estimator<Int>, model: Model, name: Name) {
   if covered.is_exact { expect small(covered.size) == truly_covered.size }
 }
 
-test "targets agree with a list of every element" (steps: List<Step>, room: Few, seed: Int) {
+test "the union and its targets agree with a list of every element" (
+  steps: List<Step>,
+  room: Few,
+  seed: Int,
+) {
   var union = Estimator<Int>.new(room + 1, seed), model = Model { capacity: room + 1 }
   for step in steps {
     before = copy union
     take_step(edit union, edit model, step)
+    expect_same_union(union, model)
     for name in Name.all { expect_agreement(union, model, name) }
     if step is :add(_, _) { continue }
 
     for name, _ in model.targets {
       answer = before.coverage(name.name) catch _ { continue }
-      expect union.coverage(name.name) == answer
+
+      // A drop in the rate can loosen a target's limit, which `expect_agreement` has checked.
+      expect union.coverage(name.name) == answer or (before.halvings == 0 and union.halvings > 0)
       expect union.missed_examples(name.name, 3) == before.missed_examples(name.name, 3)
       expect union.covered_examples(name.name, 3) == before.covered_examples(name.name, 3)
     }
@@ -111,7 +145,7 @@ fn Offer.set(self) -> Liar {
   Liar { sized: span(0, @stated else members.count), tested: members, drawn: members }
 }
 
-type Call = add(Offer) | watch(Name, Offer, Few) | drop(Name)
+type Call = add(Offer) | watch(Name, Offer, Few) | drop(Name) | set_capacity(Few)
 
 fn refusal(edit union: Estimator<Int>, set: any ImplicitSet of Int) -> BadSet? {
   union.add(set) catch problem { return problem }
@@ -130,6 +164,10 @@ test "targets change no answer about the union, whatever the sets say" (
       :add(offer) => expect refusal(edit union, offer.set()) == refusal(edit plain, offer.set())
       :watch(name, offer, spare) => union.watch(name.name, offer.set(), spare + 1) catch _ {}
       :drop(name) => union.drop_target(name.name) catch _ {}
+      :set_capacity(spare) => {
+        union.set_capacity(spare + 1)
+        plain.set_capacity(spare + 1)
+      }
     }
 
     expect union.estimate() == plain.estimate() and union.examples(100) == plain.examples(100)
