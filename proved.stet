@@ -2,7 +2,7 @@
 // makes. Generic code is proved for the types that it's used with, so most of these use one that
 // can stand for any set, honest or not.
 
-part proofs/targets
+part proofs/capacity, proofs/targets
 
 import big { Nat }
 import random { Rng }
@@ -12,6 +12,7 @@ import ./overlap {
 }
 import ./sampling/coverage { adds_up }
 import ./sampling/depths { deepest }
+import ./sampling/estimates { from_sample }
 import ./sampling/sets { draw_another }
 import ./sampling/targets { Target }
 
@@ -163,11 +164,13 @@ pub fn add_pattern(edit union: Estimator<Bits>, pattern: Pattern) fails BadSet {
 // Adds each set in turn, and goes on after one that's refused. It also returns the accepted ones.
 fn add_all(sets: [AnySet], capacity: Capacity, seed: Int) -> (Estimator<Int>, List<AnySet>) {
   claim result.0.capacity == capacity and follows(result.0, result.1)
+  claim if result.0.halvings > 0 { result.0.overflow_size > capacity }
 
   var union = Estimator<Int>.new(capacity, seed), accepted = List<AnySet>()
   for set in sets {
     // A refusal keeps this true, since it changes neither the sample nor the accepted sets.
     invariant union.capacity == capacity and follows(union, accepted)
+    invariant if union.halvings > 0 { union.overflow_size > capacity }
 
     add_to(edit union, set, accepted) catch _ { continue }
     accepted.push(set)
@@ -180,6 +183,11 @@ fn add_to(edit union: Estimator<Int>, set: AnySet, accepted: [AnySet]) {
   proved require follows(union, accepted)
   claim union.capacity == old union.capacity
   claim if succeeds { follows(union, accepted + [set]) } else { follows(union, accepted) }
+  claim if fails { union.halvings == old union.halvings }
+  claim if succeeds and state_true_sizes(accepted + [set]) {
+    (union.halvings == 0)
+      == (old union.halvings == 0 and union_of(accepted + [set]).size <= union.capacity)
+  }
 
   spec before = union_of(accepted)
   proof if state_true_sizes(accepted) and states_true_size(set) {
@@ -226,7 +234,8 @@ spec fn follows(union: Estimator<Int>, accepted: [AnySet]) -> Bool {
 // What an estimator knows for certain about the size of the union, whose elements are `all`.
 spec fn describes(union: Estimator<Int>, all: [Int]) -> Bool {
   union.largest_size.value() <= all.size <= union.total_size.value()
-    and if union.halvings == 0 { all.size == union.held.size } else { all.size > union.capacity }
+    and union.overflow_size <= all.size
+    and if union.halvings == 0 { all.size == union.held.size }
 }
 
 spec fn state_true_sizes(sets: [AnySet]) -> Bool { sets.all(set => states_true_size(set)) }

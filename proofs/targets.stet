@@ -3,13 +3,17 @@
 
 part of proved
 
-pub type Call = add(AnySet) | watch(Text, AnySet, Capacity) | drop(Text)
+pub type Call = add(AnySet) | watch(Text, AnySet, Capacity) | drop(Text) | set_capacity(Capacity)
 
 // A target as it was given, and the number of sets that had been accepted by then.
 pub data Watch { set: AnySet, capacity: Capacity, earlier: Size }
 
-// The sets that were accepted, and the target that has the name at the end, if any.
-pub data History { accepted: List<AnySet>, watch: Watch? }
+// A capacity that the union was given, and the sets that had been accepted when it was replaced.
+pub data Stage { capacity: Capacity, accepted: List<AnySet> }
+
+// The sets that were accepted, the target that has the name at the end, if any, and the union's
+// last capacity and earlier ones.
+pub data History { accepted: List<AnySet>, watch: Watch?, capacity: Capacity, earlier: List<Stage> }
 
 pub data Examples { history: History, covered: List<Int>, missed: List<Int> }
 
@@ -126,14 +130,18 @@ fn make_calls(
 ) -> (Estimator<Int>, History) {
   claim follows(result.0, result.1.accepted)
   claim tracks(result.0.targets.get(name), result.1.watch, result.1.accepted)
+  claim result.0.capacity == result.1.capacity
+  claim drops_when_due(result.0, result.1.earlier, result.1.accepted)
 
   var union = Estimator<Int>.new(capacity, seed), accepted = List<AnySet>(), watch: Watch? = none
+  var current = capacity, earlier = List<Stage>()
   for call in calls {
     invariant follows(union, accepted) and tracks(union.targets.get(name), watch, accepted)
+    invariant union.capacity == current and drops_when_due(union, earlier, accepted)
 
     match call {
       :add(set) => {
-        add_watched(edit union, set, accepted, name, watch) catch _ { continue }
+        add_watched(edit union, set, accepted, earlier, name, watch) catch _ { continue }
         accepted.push(set)
       }
       :watch(other, set, room) => {
@@ -146,20 +154,29 @@ fn make_calls(
         union.drop_target(other) catch _ { continue }
         if other == name { watch = none }
       }
+      :set_capacity(room) => {
+        set_capacity_after(edit union, room, earlier, accepted)
+        earlier.push(Stage { capacity: current, accepted })
+        current = room
+      }
     }
   }
 
-  (union, History { accepted, watch })
+  (union, History { accepted, watch, capacity: current, earlier })
 }
 
 fn add_watched(
   edit union: Estimator<Int>,
   set: AnySet,
   accepted: [AnySet],
+  earlier: [Stage],
   name: Text,
   watch: Watch?,
 ) {
   proved require follows(union, accepted), tracks(union.targets.get(name), watch, accepted)
+  proved require drops_when_due(union, earlier, accepted)
+  claim union.capacity == old union.capacity
+  claim drops_when_due(union, earlier, if succeeds { accepted + [set] } else { accepted })
   claim if succeeds { follows(union, accepted + [set]) } else { follows(union, accepted) }
   claim if succeeds { tracks(union.targets.get(name), watch, accepted + [set]) }
   claim if fails { identical(union.targets, old union.targets) }
@@ -175,7 +192,7 @@ fn watch_after(
   accepted: [AnySet],
 ) {
   proved require follows(union, accepted)
-  claim follows(union, accepted)
+  claim follows(union, accepted) and union.has_same_union(old union)
   claim if fails { identical(union, old union) }
   claim every other: Text {
     other == name or identical(union.targets.get(other), (old union.targets).get(other))

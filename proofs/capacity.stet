@@ -1,0 +1,131 @@
+// The laws about the union, for any mix of calls with any sets, while its capacity changes.
+
+part of proved
+
+pub data Answers { history: History, examples: List<Int>, estimate: Estimate, halvings: Size }
+
+pub fn answers_after(
+  calls: [Call],
+  capacity: Capacity,
+  seed: Int,
+  count: Size,
+  confidence: Confidence,
+) -> Answers {
+  spec accepted = result.history.accepted
+  spec truth = union_of(accepted).size
+
+  // Whatever the sets answer, the sample keeps to the last capacity and to the accepted sets.
+  claim result.examples.size <= result.history.capacity
+  claim result.examples.all_distinct(element => element)
+  claim every element in result.examples { is_covered(element, accepted) }
+
+  // A union that has always fitted is known in full, and only a right size is called exact.
+  claim if state_true_sizes(accepted) {
+    (result.halvings == 0) == (all_fit(result.history.earlier) and truth <= result.history.capacity)
+      and (if result.halvings == 0 {
+        result.estimate.is_exact and result.examples.size == min(count, truth)
+      })
+      and (if result.estimate.is_exact { is_just(result.estimate, truth) })
+  }
+
+  (union, history) = make_calls(calls, capacity, seed, "")
+  proof count_held(union, history.accepted)
+  Answers {
+    history,
+    examples: union.examples(count),
+    estimate: union.estimate(confidence),
+    halvings: union.halvings,
+  }
+}
+
+// No capacity, past or present, makes the certain limits cut the true size out of a range.
+// It returns the accepted sets, and the estimate before and after it's cut.
+pub fn ranges_after(
+  calls: [Call],
+  capacity: Capacity,
+  seed: Int,
+  confidence: Confidence,
+) -> (List<AnySet>, Estimate, Estimate) {
+  spec truth = union_of(result.0).size
+  spec uncut = result.1
+  spec given = result.2
+  claim if state_true_sizes(result.0) and uncut.low.value() <= truth <= uncut.high.value() {
+    given.low.value() <= truth <= given.high.value()
+  }
+
+  (union, history) = make_calls(calls, capacity, seed, "")
+  proof count_held(union, history.accepted)
+  (
+    history.accepted,
+    from_sample(union.sample_size(), union.halvings, union.capacity, confidence),
+    union.estimate(confidence),
+  )
+}
+
+// Returns a target's covered and missed examples from before a change of capacity, and from after.
+pub fn examples_around_change(
+  edit union: Estimator<Int>,
+  capacity: Capacity,
+  name: Text,
+  count: Size,
+) -> ((List<Int>, List<Int>), (List<Int>, List<Int>)) {
+  claim fails == not (old union.targets).has(name)
+  claim if succeeds { result.0 == result.1 }
+
+  before = (union.covered_examples(name, count), union.missed_examples(name, count))
+  union.set_capacity(capacity)
+  (before, (union.covered_examples(name, count), union.missed_examples(name, count)))
+}
+
+// Targets make no difference to a change of capacity, any more than to an add.
+pub fn set_both_capacities(
+  edit one: Estimator<Int>,
+  edit other: Estimator<Int>,
+  capacity: Capacity,
+) {
+  proved require one.has_same_union(other)
+  claim one.has_same_union(other)
+
+  one.set_capacity(capacity)
+  other.set_capacity(capacity)
+}
+
+fn set_capacity_after(
+  edit union: Estimator<Int>,
+  capacity: Capacity,
+  earlier: [Stage],
+  accepted: List<AnySet>,
+) {
+  proved require follows(union, accepted), drops_when_due(union, earlier, accepted)
+  claim follows(union, accepted)
+  claim union.capacity == capacity and identical(union.targets, old union.targets)
+  claim drops_when_due(
+    union,
+    earlier + [Stage { capacity: old union.capacity, accepted }],
+    accepted,
+  )
+
+  proof count_held(union, accepted)
+  union.set_capacity(capacity)
+}
+
+// The held elements are different ones of the union, so it has at least as many.
+proof fn count_held(union: Estimator<Int>, accepted: [AnySet]) {
+  require follows(union, accepted)
+  claim if state_true_sizes(accepted) { union.held.size <= union_of(accepted).size }
+
+  if state_true_sizes(accepted) {
+    pigeonhole(union.held, each => each.element, union_of(accepted))
+  }
+}
+
+// The rate has dropped just if the union has ever been larger than the capacity that it then had.
+spec fn drops_when_due(union: Estimator<Int>, earlier: [Stage], accepted: [AnySet]) -> Bool {
+  if state_true_sizes(accepted) {
+    (union.halvings == 0) == (all_fit(earlier) and union_of(accepted).size <= union.capacity)
+  }
+}
+
+spec fn all_fit(stages: [Stage]) -> Bool {
+  every stage in stages { union_of(stage.accepted).size <= stage.capacity }
+}
