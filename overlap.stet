@@ -357,9 +357,12 @@ pub fn Estimator.set_capacity(edit self, capacity: Capacity) {
 
   claim @largest_size == old @largest_size and @total_size == old @total_size
 
-  if @held.size > capacity { @overflow_size = max(@overflow_size, @held.size) }
-  @halvings = thin(edit @held, @halvings, capacity)
-  if capacity < @capacity { @held.shrink_to_fit() }
+  if @held.size > capacity {
+    @overflow_size = max(@overflow_size, @held.size)
+    @halvings = thin(edit @held, @halvings, capacity)
+    @held.shrink_to_fit()
+  }
+
   @capacity = capacity
 }
 

@@ -25,6 +25,7 @@ fn main() {
   var numbers = Estimator<Nat>.new(capacity: 100, seed: 1)
   numbers.watch("wider", Numbers { width: 101 }, capacity: 100)
   numbers.add(Numbers { width: 100 })
+  numbers.set_capacity(10)
   Console.print("{numbers.estimate()}, such as {numbers.examples(1)}")
   Console.print("{numbers.coverage("wider").missed}, such as {numbers.missed_examples("wider", 1)}")
 
@@ -34,6 +35,7 @@ fn main() {
   Console.print("{strings.estimate()}, such as {strings.examples(1)}")
   Console.print("{strings.coverage("even").covered}, such as {strings.covered_examples("even", 1)}")
   strings.drop_target("even")
+  strings.set_capacity(1000)
 }
 END
 

@@ -75,6 +75,28 @@ fn many_targets(count: Size) -> Estimate {
   union.coverage("{count}").covered
 }
 
+// The sample starts with the whole union, and the capacity is then cut by 1 at a time.
+fn shrinking_sample(size: Size) -> Estimate {
+  var union = Estimator<Point>.new(1, 1)
+  union.set_capacity(Size.max_items())
+  union.add(GridBox([(1, size)]))
+  union.add(GridBox([(1, 1000)]))
+  for capacity in reverse 1..size { union.set_capacity(capacity) }
+  union.estimate()
+}
+
+// The capacity is lowered and raised again after each box.
+fn changing_capacity(count: Size) -> Estimate {
+  var union = Estimator<Point>.new(10_000, 1)
+  for at in 0..count {
+    union.add(GridBox([(at, at + 99), (1, 1 << 30)]))
+    union.set_capacity(9000)
+    union.set_capacity(10_000)
+  }
+
+  union.estimate()
+}
+
 fn main() {
   one = Nat.from_u64(1)
   check("100,000 boxes", Nat.from_u64(100_099).shl(90), () => sliding_boxes(100_000, 10_000))
@@ -89,4 +111,14 @@ fn main() {
   check("a target of a million points that just fits", Nat.from_u64(400_000), () => full_target())
   check("a target of a million bits", one.shl(999_999), () => wide_target(1_000_000))
   check("100,000 targets", Nat.from_u64(3), () => many_targets(100_000))
+  check(
+    "a million ever lower capacities",
+    Nat.from_u64(1_000_000),
+    () => shrinking_sample(1_000_000),
+  )
+  check(
+    "200,000 changes of capacity",
+    Nat.from_u64(100_099).shl(30),
+    () => changing_capacity(100_000),
+  )
 }
