@@ -115,7 +115,7 @@ So a large target with no missed examples may still have a small gap. It's only 
 
 An answer is cut to what's certain. Covered and missed are each at least the number of held elements seen to be so. Covered is at most the sum of the sets' sizes, and at most the union's size until the rate drops, unless what was seen shows that a size is false. An answer is called exact only when those limits meet.
 
-As for the union, the confidence is that of one answer, and assumes that you don't choose the sets by looking at the answers. **If you add sets to cover a large target's missed examples, its estimate will be too hopeful,** since those are the very elements that it counts. The examples stay right, and so do all the answers about a target that fits.
+As for the union, the confidence is that of one answer, and assumes that you don't choose the sets by looking at the answers. **If you add sets to cover a large target's missed examples, its estimate will be too hopeful,** since those are the very elements that it counts. The examples stay right, and so do all the answers about a target that fits. The remedy is to watch the set under two names, take examples from one, and read the coverage from the other. Each watch draws its own elements, so the second stays fair as long as you never choose a set by its answers.
 
 Watching draws the target's elements as `add` draws a set's, and tests each element of the union's sample once or twice. Each `add` then also tests every target's held elements that are still missed. A target with a capacity of 10,000 adds about 2 seconds to 100,000 boxes.
 

@@ -148,6 +148,25 @@ test "the confidence is the caller's, and 95% by default" {
   expect "{union.coverage("a", confidence: 0.999).missed}" == "about 0 (0 to 7573)"
 }
 
+test "a second name keeps a fair count while the first one's missed examples get covered" {
+  var hits = 0
+  for seed in 0..100 {
+    var union = Estimator<Int>.new(10, seed)
+    for name in ["examples", "score"] { union.watch(name, numbers(1, 1_000_000), 1000) }
+
+    // The first set is added twice, so that the sum of the sets doesn't limit the answers.
+    for _ in 0..2 { union.add(numbers(1, 820_000)) }
+    missed = union.missed_examples("examples", 1000)
+    for element in missed { union.add(numbers(element, element)) }
+    expect union.coverage("examples").share.low > 0.99
+
+    share = union.coverage("score").share
+    if share.low <= F64(820_000 + missed.size) / 1e6 <= share.high { hits += 1 }
+  }
+
+  expect hits >= 95
+}
+
 test "a target leaves the README's first example as it was" {
   var union = Estimator<Point>.new(capacity: 10_000, seed: 1)
   union.watch("a", GridBox([(1, 3_000_000), (1, 3_000_000)]), 10_000)
