@@ -25,7 +25,8 @@ fn main() {
 | `add(set)` | Adds a set, which is never needed again. It fails with a `BadSet`, and leaves the sample, the estimate and the targets as they were, if it finds that the set's answers disagree. |
 | `estimate(confidence = 0.95)` | Returns `size`, the range `low` to `high`, and `is_exact`. The confidence has to be above 0 and below 1. The numbers are `big.Nat`s, so 2^100000 is fine. |
 | `examples(count)` | Returns up to `count` different elements of the union, chosen evenly from the sample. |
-| `sample_size()`, `halvings` | How many elements are held, and the sampling rate, which is 2^-halvings. |
+| `set_capacity(capacity)` | [Changes the capacity](#changing-the-capacity) between sets. It has to be at least 1. |
+| `capacity`, `sample_size()`, `halvings` | How many elements may be held, how many are, and the sampling rate, which is 2^-halvings. |
 
 ## Sets
 - **Boxes.** `GridBox([(low, high), …])` has the whole-number `Point`s in any number of dimensions, with both ends of each side included. It fails if a side ends before it starts.
@@ -70,6 +71,14 @@ The rate never rises, so over a long stream, unlucky overflows leave a tiny samp
 
 Each `add` tests every held element once, or twice if the set is about as small as the sample or smaller, and draws up to `capacity` + 1 new ones. With a capacity of 10,000, 100,000 boxes or 200-bit patterns take about 2 seconds. A set that's sampled in full has to be drawn until each of its n elements has come up, which takes about n ln n draws.
 
+## Changing the capacity
+Call `union.set_capacity(100_000)` between sets, as often as you like. Later sets are held to the new capacity, and targets keep their own capacities and elements.
+- **Raising it** gives later sets more room before the rate next drops. The sample and the rate stay as they are, so nothing that was dropped comes back. The answer only gets better as later sets grow the union and fill the room, and adding the same sets again doesn't help.
+- **Lowering it** leaves the sample and the rate alone if the sample still fits. Otherwise the rate drops at once, just far enough to fit, and the memory is freed. That counts like any other drop: it's then too late to watch a target, and a target's limit becomes the sum of the sets' sizes.
+- **Giving the capacity that it already has** changes nothing.
+
+You may choose a capacity by looking at the answers, and the range keeps its confidence.
+
 ## Targets
 The union's sample may have nothing in the subnet or the district that you care about. Watch that as a target, and it gets a sample of its own. A target is any kind of set. It adds nothing to the union, and changes none of its answers. You can watch any number, and they may overlap.
 
@@ -99,7 +108,7 @@ fn main() {
 | `missed_examples(name, count)`, `covered_examples(name, count)` | Return up to `count` different elements, chosen evenly from those held for the target. |
 | `drop_target(name)` | Frees the target's name and memory. |
 
-All but `watch` fail with `UnknownTarget` if no target has the name. A failure changes no later answer, and a target's answers stay the same until the next set is accepted.
+All but `watch` fail with `UnknownTarget` if no target has the name. A failure changes no later answer, and a target's examples stay the same until the next set is accepted. So does its coverage, unless a lower capacity for the union makes the rate drop for the first time.
 
 **When to watch.** Watch before you add any sets, if you can. You can still do it while `halvings` is 0, since the sample then holds the whole union. The earlier sets count too, but their stated sizes are trusted, so if one was too low, its other elements look missed. Once the rate has dropped it's too late, even if the union's size is still called exact.
 
@@ -120,17 +129,18 @@ As for the union, the confidence is that of one answer, and assumes that you don
 Watching draws the target's elements as `add` draws a set's, and tests each element of the union's sample once or twice. Each `add` then also tests every target's held elements that are still missed. A target with a capacity of 10,000 adds about 2 seconds to 100,000 boxes.
 
 ## What's proved
-**The union.** A stream may go on after a refused set, and the union is that of the accepted ones.
-- While the union fits in the sample, its size is exact, the rate hasn't dropped, and `examples` can give all of it. No size is called exact unless it's right. These assume that the accepted sets state their true sizes.
+**The union.** A stream may go on after a refused set, and the union is that of the accepted ones. The capacity may change along the way.
+- While the union has always fitted the capacity that it had at the time, its size is exact, the rate hasn't dropped, and `examples` can give all of it. No size is called exact unless it's right. These assume that the accepted sets state their true sizes.
 - Whatever size a set states, it replaces no more held elements than that, and until the rate drops, no held element is lost.
 - Every example belongs to a set that was accepted, and none comes twice, whatever the sets answer. The same goes for every held element.
 - After each `add`, the sample is within its capacity. The rate never rises. It drops just as far as it must for the set's fresh samples and the held elements outside the set to fit, and those that survive that many halvings are all kept.
+- After `set_capacity`, the sample is within the new capacity, which is the one reported. If it already fitted, nothing else changes. Otherwise the rate drops just as far as it must, the elements that survive that many halvings are all kept, and none is added. No target's examples change.
 
 **The estimate.**
-- Once the rate has dropped, the estimate is the sample's size times 2^halvings. Its range is the one worked out for that sample, the capacity and the caller's confidence. The formula for the range is only tested.
-- Both are then cut to what's certain: above the capacity, no less than the largest set, and no more than the sum of the sets. That never cuts off a size within those limits, and the estimate stays inside its range.
+- Once the rate has dropped, the estimate is the sample's size times 2^halvings. Its range is the one worked out for that sample, the current capacity and the caller's confidence. The formula for the range is only tested.
+- Both are then cut to what's certain. They're above any capacity that a set overflowed, and no more than the sum of the sets. They're no less than the largest set, or than what the sample holds, or held just before a lower capacity thinned it. If the sets state their true sizes, that never cuts off the union's, however the capacity has changed. The estimate stays inside its range.
 
-**Targets.** These hold after any mix of adding, watching and dropping, including calls that fail.
+**Targets.** These hold after any mix of adding, watching, dropping and changing the union's capacity, including calls that fail.
 - Every covered example is in its target and in some accepted set. Every missed example is in its target and in no set that was accepted since the watch. If the earlier sets state their true sizes, it's in none of those either. No example comes twice.
 - A target holds as many elements as its capacity and its size allow. If it fits, it's counted exactly and all of it can be listed, provided that it and the earlier sets state their true sizes. If all the sizes are true, no count is called exact unless it's right.
 - Covered and missed add up to the target's size, as do one's low end and the other's high end. Each keeps to the certain limits, and is called exact just when they meet. Where the estimate and its range fall within those limits is only tested, and so is the share.
@@ -150,14 +160,15 @@ Watching draws the target's elements as `add` draws a set's, and tests each elem
 
 No index or arithmetic in the package goes out of range. A few stated assumptions, such as that 128 bits fit in a float or that a part of a target is no larger than the whole, are checked at run time, and so are a capacity, a confidence, a count of examples and the position for `is_set`. A wrong one panics. No set can be needed again, since an Estimator has nowhere to keep one.
 
-**Where the proofs stop.** They're about calls that return. Adding a box or a pattern is proved to end, though a draw from a side of 2^63 or more points panics if 128 tries all miss it, which has a chance of 2^-128 at most. The laws about whole streams, how far the rate drops and when a set is refused are in proved.stet, and those about targets in proofs/targets.stet, for arbitrary sets of Ints. The claims on `add` itself are also proved for boxes, patterns and the demo's discs, and those on `watch` for boxes and patterns. test/importer.sh checks that another program can add the package and prove it with a set of its own.
+**Where the proofs stop.** They're about calls that return. Adding a box or a pattern is proved to end, though a draw from a side of 2^63 or more points panics if 128 tries all miss it, which has a chance of 2^-128 at most. The laws about whole streams, how far the rate drops and when a set is refused are in proved.stet, those about a changing capacity in proofs/capacity.stet, and those about targets in proofs/targets.stet, for arbitrary sets of Ints. The claims on `add` itself are also proved for boxes, patterns and the demo's discs, and those on `watch` for boxes and patterns. test/importer.sh checks that another program can add the package and prove it with a set of its own.
 
 ## What's only tested
 Everything about chance is only tested.
 - An element that many sets cover counts no more than any other. The tests compare the sample with a plain version that tosses a coin for every element.
 - Estimates are centered on the truth, unless the certain limits cut them, and ranges hold it as often as they say. The argument for the union's range is in sampling/estimates.stet, and for a target's in sampling/coverage.stet.
+- That stays so when the capacity changes, even if it's chosen to make the range narrowest, and for a target's second name while the first one's missed examples get covered.
 - A target's range is as narrow as this page says.
 - Boxes, patterns and all the calls that give examples choose evenly.
 - An honest set doesn't repeat itself for long enough to be refused. If it draws evenly, the proved number of tries puts that chance below e^-64 for each element that's drawn.
 
-So are the default confidence of 95%, that a box or a pattern is never seen to outgrow its size, and how an estimate is rounded when it's printed.
+So are the default confidence of 95%, that a box or a pattern is never seen to outgrow its size, and how an estimate is rounded when it's printed. That a lower capacity frees memory was only measured by hand.
