@@ -129,46 +129,61 @@ As for the union, the confidence is that of one answer, and assumes that you don
 Watching draws the target's elements as `add` draws a set's, and tests each element of the union's sample once or twice. Each `add` then also tests every target's held elements that are still missed. A target with a capacity of 10,000 adds about 2 seconds to 100,000 boxes.
 
 ## What's proved
-**The union.** A stream may go on after a refused set, and the union is that of the accepted ones. The capacity may change along the way.
-- While the union has always fitted the capacity that it had at the time, its size is exact, the rate hasn't dropped, and `examples` can give all of it. No size is called exact unless it's right. These assume that the accepted sets state their true sizes.
-- Whatever size a set states, it replaces no more held elements than that, and until the rate drops, no held element is lost.
-- Every example belongs to a set that was accepted, and none comes twice, whatever the sets answer. The same goes for every held element.
-- After each `add`, the sample is within its capacity. The rate never rises. It drops just as far as it must for the set's fresh samples and the held elements outside the set to fit, and those that survive that many halvings are all kept.
-- After `set_capacity`, the sample is within the new capacity, which is the one reported. If it already fitted, nothing else changes. Otherwise the rate drops just as far as it must, the elements that survive that many halvings are all kept, and none is added. No target's examples change.
+The proofs cover exact answers, examples and the limits that are certain. **That an estimate is near the truth is [only tested](#whats-only-tested).**
 
-**The estimate.**
-- Once the rate has dropped, the estimate is the sample's size times 2^halvings. Its range is the one worked out for that sample, the current capacity and the caller's confidence. The formula for the range is only tested.
-- Both are then cut to what's certain. They're above any capacity that a set overflowed, and no more than the sum of the sets. They're no less than the largest set, or than what the sample holds, or held just before a lower capacity thinned it. If the sets state their true sizes, that never cuts off the union's, however the capacity has changed. The estimate stays inside its range.
+These rules hold after any mix of calls, including ones that fail, and the union is that of the sets that were accepted. A rule marked † assumes that the sets and the target state their true sizes, which the package can't always check.
 
-**Targets.** These hold after any mix of adding, watching, dropping and changing the union's capacity, including calls that fail.
-- Every covered example is in its target and in some accepted set. Every missed example is in its target and in no set that was accepted since the watch. If the earlier sets state their true sizes, it's in none of those either. No example comes twice.
-- A target holds as many elements as its capacity and its size allow. If it fits, it's counted exactly and all of it can be listed, provided that it and the earlier sets state their true sizes. If all the sizes are true, no count is called exact unless it's right.
-- Covered and missed add up to the target's size, as do one's low end and the other's high end. Each keeps to the certain limits, and is called exact just when they meet. Where the estimate and its range fall within those limits is only tested, and so is the share.
-- With or without targets, `add` accepts and refuses the same sets, and the union has the same estimates and examples.
-- A name in use, too late and an unknown name are each reported just when they apply, and a call about a target that fails changes nothing. That a target is refused for the same faults as an added set, and no others, is only tested.
+**The union.**
+- If the union has always fitted its capacity, its size is exact, the rate hasn't dropped, and `examples` can give all of it. †
+- A size that's called exact is right. †
+- Every held element, and so every example, belongs to an accepted set, and none comes twice.
+- The sample never holds more than the current capacity.
+- A set replaces no more held elements than its stated size. Until the rate drops, no held element is lost.
+- The rate never rises. It drops only when the sample would overflow, and just far enough to fit. Each element is given a random number of halvings that it survives, and a drop keeps all that survive it.
+- `set_capacity` gives the capacity that you ask for. If the sample fits, nothing else changes. It never adds an element, or changes a target's examples.
 
-**Refusals.**
-- A set is only refused if it drew an element that it doesn't have, was seen to have more elements than its size, or drew nothing but repeats for 64 times as long as a new element should take. It's given at most 128 times as long.
-- A box or a pattern is never refused for the first reason. A set of one element that says so and draws it is never refused at all, and nor is an empty one.
-- A refused set changes nothing but the random generator.
+**The estimate, once the rate has dropped.**
+- It's the sample's size times 2^halvings, with the range that the formula gives for that sample, the current capacity and your confidence. The formula itself is only tested.
+- Both are then cut to what's certain, and the estimate stays inside its range. They're at most the sum of the sets' sizes, and above any capacity that a set overflowed. They're at least the largest set's size, and at least what the sample holds, or held just before a lower capacity thinned it.
+- That cut never takes the true size out of a range. †
+
+**Targets.**
+- Every covered example is in its target and in an accepted set. Every missed example is in its target and in no set that was accepted since the watch. No example comes twice.
+- A missed example isn't in a set from before the watch either. †
+- A target holds as many elements as its capacity and its size allow.
+- A target that fits its capacity is counted exactly, and all of it can be listed. Any count that's called exact is right. †
+- Covered and missed add up to the target's size, as do one's low end and the other's high end. Each keeps to what's certain, and is called exact just when that leaves one answer. Otherwise its estimate and range are only tested, and the share always is.
+- Targets don't change which sets `add` accepts, or the union's estimates and examples.
+- `name_in_use`, `too_late` and `UnknownTarget` are each reported just when they apply. A call about a target that fails changes nothing.
+
+**Refusals.** The first two are proved for `add`. That `watch` refuses a set for the same faults, and no others, is only tested.
+- A set is only refused if it drew an element that it doesn't have, was seen to have more elements than its size, or drew nothing but repeats for 64 times as long as a new element should take. The wait for a new element ends by 128 times as long.
+- A box or a pattern is never refused for the first reason. An honest set with one element, or none, is never refused at all.
+- A refused set leaves the sample, the estimate and the targets as they were. It does use up random numbers, so `examples` and later draws may differ.
 
 **Boxes and patterns.**
 - A box has just the points between its sides, its size is the product of its sides' lengths, and it only draws its own points.
 - `Pattern.parse` reads each character as this page says, and fails only at the first that has no meaning.
 - A pattern has just the strings that match it bit by bit, its size is the number of those, and it only draws those.
 - `Bits` keeps and prints the bits that it was given, and two are equal just when their bits are.
+- Adding a box or a pattern always ends.
 
-No index or arithmetic in the package goes out of range. A few stated assumptions, such as that 128 bits fit in a float or that a part of a target is no larger than the whole, are checked at run time, and so are a capacity, a confidence, a count of examples and the position for `is_set`. A wrong one panics. No set can be needed again, since an Estimator has nowhere to keep one.
+No set can be needed again, since an Estimator has nowhere to keep one.
 
-**Where the proofs stop.** They're about calls that return. Adding a box or a pattern is proved to end, though a draw from a side of 2^63 or more points panics if 128 tries all miss it, which has a chance of 2^-128 at most. The laws about whole streams, how far the rate drops and when a set is refused are in proved.stet, those about a changing capacity in proofs/capacity.stet, and those about targets in proofs/targets.stet, for arbitrary sets of Ints. The claims on `add` itself are also proved for boxes, patterns and the demo's discs, and those on `watch` for boxes and patterns. test/importer.sh checks that another program can add the package and prove it with a set of its own.
+**Panics.** No index or arithmetic in the package's own code goes out of range. That doesn't cover your sets, Stet's libraries or running out of memory. A capacity, a confidence, a count of examples or a position for `is_set` that's out of range panics. A few assumptions, such as that a part of a target is no larger than the whole, are checked at run time. A draw from a box's side of 2^63 or more points can panic too, with a chance of 2^-128 at most.
+
+**Where the proofs stop.**
+- They're about calls that return.
+- The rules about whole streams, how far `add` drops the rate and why a set is refused are proved for all sets of Ints, in proved.stet and proofs/. Other elements run the same code. For them, just the claims about a single call in overlap.stet are proved: those on `add` for boxes, patterns and the demo's discs, and those on `watch` for boxes and patterns.
+- Your own program's release proves some of the package's claims again for your sets. test/importer.sh checks that for one set, but it can fail for another, and then the release is refused. [REVIEWS.md](REVIEWS.md) has a case, and a way round it.
 
 ## What's only tested
 Everything about chance is only tested.
-- An element that many sets cover counts no more than any other. The tests compare the sample with a plain version that tosses a coin for every element.
-- Estimates are centered on the truth, unless the certain limits cut them, and ranges hold it as often as they say. The argument for the union's range is in sampling/estimates.stet, and for a target's in sampling/coverage.stet.
-- That stays so when the capacity changes, even if it's chosen to make the range narrowest, and for a target's second name while the first one's missed examples get covered.
+- Each element of the union is held with a chance of 2^-halvings, however many sets cover it. The tests compare the sample with a plain version that tosses a coin for every element.
+- Estimates are centered on the truth, unless the certain limits cut them, and ranges hold it as often as they say. The argument for the union's range is in sampling/estimates.stet, and for a target's in sampling/coverage.stet. They can be far off if you make random sets from the estimator's own seed, which is a bug in [REVIEWS.md](REVIEWS.md).
+- Estimates and ranges stay fair when the capacity changes, even if it's chosen to make the range narrowest, and for a target's second name while the first one's missed examples get covered.
 - A target's range is as narrow as this page says.
 - Boxes, patterns and all the calls that give examples choose evenly.
 - An honest set doesn't repeat itself for long enough to be refused. If it draws evenly, the proved number of tries puts that chance below e^-64 for each element that's drawn.
 
-So are the default confidence of 95%, that a box or a pattern is never seen to outgrow its size, and how an estimate is rounded when it's printed. That a lower capacity frees memory was only measured by hand.
+So are the default confidence of 95%, that a box or a pattern is never seen to outgrow its size, and how an estimate is printed. That a lower capacity frees memory was only measured by hand.
