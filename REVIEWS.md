@@ -61,3 +61,33 @@ README.md or NOTES.md names each of these. None gives a warning when it happens.
 - **A wrong size gives a wrong "exactly".** 1..100, stating 99, is accepted as "exactly 99". A target 1..100 that's watched afterward then misses 88, which the set has. You've settled that earlier sizes are trusted, so this only shows the cost.
 - **Covering the union's own examples ruins its estimate.** With capacity 1,000 and seed 1, add 1..1,000,000,000 and 1,000,000,001..2,000,000,000, and then each example as a point. "About 2.00e9" becomes "about 1.00e9 (1.00e9 to 1.00e9)", and the sample is empty. README.md has only a clause on this, while the same trap for targets has a warning in bold. The two-name remedy for targets worked.
 - **A moment at a low capacity is never undone.** After the two sets of the ticket's case 4, with seed 1, lower 10,000 to 1, raise it back and add both again. "About 1.51e9 (1.43e9 to 1.59e9)" becomes "about 4.00e9 (1.00e9 to 4.00e9)", with 3 elements held. Likewise, a union of 40 that overflowed 39 is "about 48 (40 to 50)" at a capacity of 100, which is NOTES.md's open question.
+
+## 2027-01-09, a second review, at bb5d1a0
+The code is the same as above, so I looked where that review didn't, again from programs that import the package. I found one slow call, and no wrong answer for honest sets outside the known gaps. These were all fine:
+- The same 40 seeds under `stet run`, `stet build`, JavaScript and WebAssembly gave the same answers, byte for byte.
+- `stet release` passed for the package, and for importers with the demo's discs, a variant of two kinds of set, a box paired with a pattern, and sets of words.
+- Permutations, trees, Decimals and long texts as elements were counted exactly, and an estimate of 3 million bits printed in 0.5 s.
+- README.md's table of the union's ranges held at all three capacities. Lowering the capacity step by step, and stopping at the first range that missed, caught the 95% range out for just 4 of 1,000 seeds. Asking after each of 5,000 sets did for 3 of 200.
+- Lowering the capacity and dropping a target gave the memory back, from 265 MB and 309 MB to 27 MB.
+
+### Bugs
+**1. Asking for one missed example takes as long as listing them all, so closing a target's gaps one at a time takes minutes.**
+```stet
+var union = Estimator<Point>.new(capacity: 100, seed: 1)
+union.watch("t", GridBox([(1, 100_000)]), capacity: 100_000)
+loop {
+  [point] = union.missed_examples("t", 1) else { break }
+  union.add(GridBox([(point[0], point[0])]))
+}
+```
+- Asking should take seconds in all. Taking a missed element, covering it and asking again is what missed examples are for. README.md advises a capacity of the target's size, and gives the costs of `add` and `watch`, but none for asking.
+- It ends with the right answer, "exactly 0" missed, after **113 s, of which 90 s are in `missed_examples`** and the rest in `add`. Covering a target of 1,000 by 1,000 with a 21 by 21 tile around each example takes just 4,967 steps, but 58 s of asking and 23 s of adding.
+- With a million elements held and missed, a call takes 32 to 38 ms whether the count is 0, 1 or a million, while `coverage` takes 1.2 ms. The union's `examples` is the same, at 15 to 19 ms for a sample of a million. These are from `stet build` programs.
+
+**The first review's bug 3 is worse while the union fits.** With a capacity of 10,000, add `GridBox([(1, 100), (1 + at % 10, 91 + at % 10)])` for each `at` in 0..100_000. It gives "exactly 10000", which is right, after **344 s**. README.md does say that such a set takes n ln n draws, but it also says "about 2 seconds" for this many boxes at this capacity.
+
+### More known gaps, for the owner to decide
+README.md or NOTES.md names each of these. None gives a warning when it happens. All use seed 1 unless they say otherwise.
+- **An uneven draw gives a narrow range that's far off.** Take the triangle 1 <= y <= x <= 1,000,000, with its true size, and draw it the obvious way: x evenly, and then y from 1 to x. At capacity 10,000, its union with the box 1..500,000 by 1..500,000 is 6.25e11, but reads "about 5.00e11 (5.00e11 to 5.17e11)". As a target with that capacity, under the box 1..500,000 by 1..1,000,000, it's 25% covered, but reads 48.4% to 51.1%.
+- **The two-name remedy goes by the order of the watches, and not by their names.** Watch 1..1,000,000 as "examples" and then as "count", each with capacity 1,000. Add 1..500,000 twice, and each missed example of "examples" as a point. "count" fairly reads "about 476000 (433299 to 518937)". Now run the same sets again with the same seed, watching only "count", as a user might once they no longer need examples. The target is still half covered, but it reads "about 1.00e6 (996317 to 1.00e6)". The remedy in README.md doesn't say to keep both watches, in order.
+- **An empty sample's estimate is just the largest set.** With capacity 10, add 100 separate ranges of a million numbers, 100 times over. The sample ended up empty for 11 of 200 seeds. With seed 6, the union of 1e8 read "about 1.00e6 (1.00e6 to 3.56e8)", so the range held but `size` was 100 times too low. README.md only says that there are then no examples. At capacities of 30 and 100, it was never empty.
