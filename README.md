@@ -175,7 +175,7 @@ No set can be needed again, since an Estimator has nowhere to keep one.
 **Where the proofs stop.**
 - They're about calls that return.
 - The rules about whole streams, how far `add` drops the rate and why a set is refused are proved for all sets of Ints, in proved.stet and proofs/. Other elements run the same code. For them, just the claims about a single call in overlap.stet are proved: those on `add` for boxes, patterns and the demo's discs, and those on `watch` for boxes and patterns.
-- Your own program's release proves some of the package's claims again for your sets. test/importer.sh checks that for one set, but it can fail for another, and then the release is refused. [REVIEWS.md](REVIEWS.md) has a case, and a way round it.
+- Your own program's release proves some of the package's claims again for your sets. Your sets needn't state any bounds for that. The scripts in test/ and slow/ try it with sets that shift, multiply, divide and loop, but can't try every set.
 
 ## What's only tested
 Everything about chance is only tested.

@@ -140,8 +140,17 @@ pub fn Estimator.add<Element: Key + Copy + Owned, S: ImplicitSet of Element>(edi
     every name, before in old @targets { @targets[name].is_after(before, set) }
   }
 
+  @add_with_size(set, set.size())
+}
+
+// Each importer proves this again for its own sets. Taking the size as an argument keeps the set's
+// way of working it out from that proof, which can get stuck on it.
+fn Estimator.add_with_size<Element: Key + Copy + Owned, S: ImplicitSet of Element>(
+  edit self,
+  set: S,
+  size: Nat,
+) fails BadSet {
   // Only this can fail, so it comes before any change to the sample.
-  size = set.size()
   fresh = draw_fresh(set, size, @held, @halvings, @capacity, edit @rng)
   replace_covered(edit @held, set, fresh)
   if @held.size > @capacity { @overflow_size = max(@overflow_size, @capacity + 1) }
