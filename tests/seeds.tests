@@ -4,6 +4,7 @@ import big { Nat }
 import overlap { Estimate, Estimator }
 import random { Rng }
 import ../sampling/spans { Span, span }
+import ../sampling/sets { ImplicitSet }
 
 // Both ends are included.
 fn numbers(first: Int, last: Int) -> Span { span(first, last - first + 1) }
@@ -50,4 +51,34 @@ test "a target's range holds when points are drawn with the estimator's seed" {
   }
 
   expect hits >= 180
+}
+
+// So large that two unrelated draws are as good as never the same.
+const vast = span(0, 1 << 56)
+
+fn missed_set(union: Estimator<Int>, name: Str) -> Set<Int> {
+  Set.of(union.missed_examples(name, 100))
+}
+
+type Nearby = Int where -4 <= it <= 4
+
+// Programs also count up from their seed, to get more generators.
+test "no generator that a program makes from its seed draws what the estimator holds" (
+  seed: Int,
+  offset: Nearby,
+  far_stream: Int,
+  name: Text,
+) {
+  var union = Estimator<Int>.new(20, seed)
+  union.watch(name, vast, 20)
+  var held = missed_set(union, name)
+  union.add(vast)
+  held.extend(union.examples(20))
+
+  for stream in List.filled_by(20, at => at - 4) + [far_stream] {
+    for callers_seed in [seed, seed +% offset] {
+      var rng = random.stream(callers_seed, stream)
+      for _ in 0..100 { expect not held.has(vast.draw(edit rng)) }
+    }
+  }
 }
