@@ -9,7 +9,7 @@
 3. The sample never holds more than the current capacity, and its rate drops only when it would overflow.
 4. No set is needed again after it has been added or watched.
 5. An element that many sets cover counts no more than one that a single set covers.
-6. An error range, of the union or of a target, holds the truth at least as often as it says.
+6. An error range, of the union or of a target, holds the truth at least as often as it says, even if the caller makes its sets from the estimator's seed or that seed's numbered streams.
 7. A set that's refused leaves the sample and the estimate as they were, and covers nothing of any target.
 8. A set is only refused for its own answers, so an honest one is accepted but for a chance below e^-64 for each element drawn.
 9. A box or a pattern states its true size, and each of its elements has just one form.

@@ -14,14 +14,14 @@ fn main() {
 
   union.add(GridBox([(1, 1_000_000), (1, 2_000_000)]))
   union.add(GridBox([(1, 2_000_000), (1, 1_000_000)]))
-  Console.print("{union.estimate()}")  // about 3.02e12 (2.87e12 to 3.17e12)
-  Console.print("{union.examples(2)}")  // [[350845, 1411977], [778858, 669907]]
+  Console.print("{union.estimate()}")  // about 2.99e12 (2.84e12 to 3.14e12)
+  Console.print("{union.examples(2)}")  // [[224261, 672345], [137571, 575275]]
 }
 ```
 
 | Call | What it does |
 |-|-|
-| `Estimator<Element>.new(capacity, seed)` | Starts an empty union, whose sample holds at most `capacity` elements, which has to be at least 1. The same seed and sets give the same answers. |
+| `Estimator<Element>.new(capacity, seed)` | Starts an empty union, whose sample holds at most `capacity` elements, which has to be at least 1. The same seed and calls give the same answers. You can use that seed for your own generators too. |
 | `add(set)` | Adds a set, which is never needed again. It fails with a `BadSet`, and leaves the sample, the estimate and the targets as they were, if it finds that the set's answers disagree. |
 | `estimate(confidence = 0.95)` | Returns `size`, the range `low` to `high`, and `is_exact`. The confidence has to be above 0 and below 1. The numbers are `big.Nat`s, so 2^100000 is fine. |
 | `examples(count)` | Returns up to `count` different elements of the union, chosen evenly from the sample. |
@@ -50,7 +50,7 @@ Multiples is ImplicitSet {
 fn main() {
   var union = Estimator<Int>.new(capacity: 10_000, seed: 1)
   for step in [2, 3, 5] { union.add(Multiples { step, limit: 3_000_000_000_000 }) }
-  Console.print("{union.estimate()}")  // about 2.21e12 (2.12e12 to 2.30e12)
+  Console.print("{union.estimate()}")  // about 2.15e12 (2.06e12 to 2.25e12)
 }
 ```
 
@@ -96,8 +96,8 @@ fn main() {
   Console.print("{union.missed_examples("block", 5)}")  // [[1, 10], [1, 9]]
 
   district = union.coverage("district")
-  Console.print("{district.covered}")  // about 753600 (741772 to 765178)
-  Console.print("{district.share.value}")  // 0.7536
+  Console.print("{district.covered}")  // about 753200 (741366 to 764785)
+  Console.print("{district.share.value}")  // 0.7532
 }
 ```
 
@@ -180,7 +180,7 @@ No set can be needed again, since an Estimator has nowhere to keep one.
 ## What's only tested
 Everything about chance is only tested.
 - Each element of the union is held with a chance of 2^-halvings, however many sets cover it. The tests compare the sample with a plain version that tosses a coin for every element.
-- Estimates are centered on the truth, unless the certain limits cut them, and ranges hold it as often as they say. The argument for the union's range is in sampling/estimates.stet, and for a target's in sampling/coverage.stet. They can be far off if you make random sets from the estimator's own seed, which is a bug in [REVIEWS.md](REVIEWS.md).
+- Estimates are centered on the truth, unless the certain limits cut them, and ranges hold it as often as they say. The argument for the union's range is in sampling/estimates.stet, and for a target's in sampling/coverage.stet. That's also tested with sets that are made from the estimator's own seed and its numbered streams.
 - Estimates and ranges stay fair when the capacity changes, even if it's chosen to make the range narrowest, and for a target's second name while the first one's missed examples get covered.
 - A target's range is as narrow as this page says.
 - Boxes, patterns and all the calls that give examples choose evenly.

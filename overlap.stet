@@ -10,6 +10,7 @@ must only panic explicitly
 
 import big { Nat }
 import random { Rng }
+import xxh
 import ./sampling/coverage { adds_up, coverage_from_sample, is_within_limits }
 import ./sampling/depths { Depth, deepest }
 import ./sampling/estimates
@@ -88,13 +89,19 @@ pub fn Estimator.new(capacity: Capacity, seed: Int) -> Estimator<Element> {
     capacity,
     halvings: 0,
     held: [],
-    rng: random.new(seed),
+    rng: generator(seed, "the union"),
     largest_size: Nat.zero(),
     total_size: Nat.zero(),
     overflow_size: 0,
     targets: Map(),
-    target_rng: random.stream(seed, 1),
+    target_rng: generator(seed, "targets"),
   }
+}
+
+// The caller may make its sets from `random.new(seed)` or any `random.stream(seed, i)`, and those
+// sets mustn't be the very elements that were sampled. So the seed is hashed with its purpose.
+fn generator(seed: Int, purpose: Str) -> Rng {
+  random.new(xxh.xxh64("overlap: {purpose}", u64.wrap(seed)))
 }
 
 // Adds a set to the union. The set is only read during this call.

@@ -124,8 +124,9 @@ Numbers is ImplicitSet {
 }
 
 test "honest sets are accepted at every rate" {
-  // Each set is twice the last, so the rate halves about once for each.
-  var union = Estimator<Nat>.new(100, 1), rates = Set<Int>()
+  // Each set is twice the last, so the rate halves once for each. The capacity is far from both 128
+  // and 256, so that luck doesn't skip a rate.
+  var union = Estimator<Nat>.new(180, 1), rates = Set<Int>()
   for width in 0..=300 {
     rates.put(union.halvings)
     expect union.add(Numbers { width }) succeeds

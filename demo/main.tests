@@ -8,9 +8,9 @@ test "the demo's ranges hold the true sizes" {
 
   printed = stdout.out.utf8_lossy()
   expect printed.lines().filter(line => not line.starts_with("  such as")) == [
-    "Packets that the filter blocks: about 2.89e20 (2.77e20 to 2.91e20)",
+    "Packets that the filter blocks: about 2.83e20 (2.71e20 to 2.91e20)",
     "Configurations that the tests cover: exactly 144",
-    "Square meters that the survey saw: about 5.65e8 (5.41e8 to 5.91e8)",
+    "Square meters that the survey saw: about 5.68e8 (5.43e8 to 5.93e8)",
   ]
   expect printed.count("  such as") == 6
 }

@@ -152,6 +152,6 @@ test "the same capacity leaves the README's first example as it was" {
     union.set_capacity(10_000)
   }
 
-  expect "{union.estimate()}" == "about 3.02e12 (2.87e12 to 3.17e12)"
-  expect union.examples(2) == [[350_845, 1_411_977], [778_858, 669_907]]
+  expect "{union.estimate()}" == "about 2.99e12 (2.84e12 to 3.14e12)"
+  expect union.examples(2) == [[224_261, 672_345], [137_571, 575_275]]
 }

@@ -180,8 +180,8 @@ test "a target leaves the README's first example as it was" {
   expect union.coverage("a").share.low <= 2.0 / 9.0 and union.covered_examples("a", 2).size == 2
   union.drop_target("a")
   union.add(GridBox([(1, 2_000_000), (1, 1_000_000)]))
-  expect "{union.estimate()}" == "about 3.02e12 (2.87e12 to 3.17e12)"
-  expect union.examples(2) == [[350_845, 1_411_977], [778_858, 669_907]]
+  expect "{union.estimate()}" == "about 2.99e12 (2.84e12 to 3.14e12)"
+  expect union.examples(2) == [[224_261, 672_345], [137_571, 575_275]]
 }
 
 test "the README's example of targets prints what it says" {
@@ -195,6 +195,6 @@ test "the README's example of targets prints what it says" {
 
   // The true number is 751,008.
   district = union.coverage("district")
-  expect "{district.covered}" == "about 753600 (741772 to 765178)"
-  expect district.share.value == 0.7536
+  expect "{district.covered}" == "about 753200 (741366 to 764785)"
+  expect district.share.value == 0.7532
 }
