@@ -82,3 +82,26 @@ test "no generator that a program makes from its seed draws what the estimator h
     }
   }
 }
+
+fn watching(names: [Text], seed: Int) -> Estimator<Int> {
+  var union = Estimator<Int>.new(1000, seed)
+  for name in names { union.watch(name, numbers(1, 1_000_000), 1000) }
+
+  // The set is added twice, so that the sum of the sets doesn't limit the answers.
+  for _ in 0..2 { union.add(numbers(1, 500_000)) }
+  union
+}
+
+test "a second name keeps a fair count in a rerun that watches other names" {
+  set_time_limit(120s)
+  names: List<Text> = each(["examples", "count"], ["count"], ["count", "examples"])
+  var hits = 0
+  for seed in 0..200 {
+    points = watching(["examples", "count"], seed).missed_examples("examples", 1000)
+    var union = watching(names, seed)
+    for point in points { union.add(span(point, 1)) }
+    if holds(union.coverage("count").covered, 500_000 + points.size) { hits += 1 }
+  }
+
+  expect hits >= 180
+}
