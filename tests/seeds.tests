@@ -105,3 +105,36 @@ test "a second name keeps a fair count in a rerun that watches other names" {
 
   expect hits >= 180
 }
+
+type Name = Text where it.size <= 3
+type Call = watch(Name) | drop(Name) | watch_again(Name)
+
+// Returns what each watch that succeeded drew, with its name.
+fn draws_of(calls: [Call], seed: Int) -> List<(Text, Set<Int>)> {
+  var union = Estimator<Int>.new(1, seed), draws = List<(Text, Set<Int>)>()
+  for call in calls {
+    if call is :drop(name) | :watch_again(name) {
+      union.drop_target(name) catch _ {}
+    }
+
+    if call is :watch(name) | :watch_again(name) {
+      union.watch(name, vast, 5) catch :name_in_use { continue }
+      draws.push((name, missed_set(union, name)))
+    }
+  }
+
+  draws
+}
+
+test "watches share no draws, unless they have one name and are in separate runs" (
+  calls: List<Call>,
+  other_calls: List<Call>,
+  seed: Int,
+) {
+  draws = draws_of(calls, seed)
+  other_draws = draws_of(other_calls, seed)
+  for at, (name, drawn) in draws {
+    for (_, earlier) in draws[..at] { expect not drawn.has_any(earlier) }
+    for (other_name, other) in other_draws { expect other_name == name or not drawn.has_any(other) }
+  }
+}
