@@ -20,6 +20,7 @@
 14. Watching, asking about or dropping a target never changes an answer about the union, and a call about a target that fails changes no later answer.
 15. A change of capacity drops the rate only as far as it must, and puts no new element in the sample.
 16. A change of the union's capacity never changes a target's examples.
+17. Watches with different names are fair checks on each other, even in separate runs with one seed. A name that's dropped and watched again draws afresh.
 
 ## Other rules
 - Points with different numbers of dimensions are different elements, and so are strings of bits with different widths. One estimator may hold a mix.
@@ -30,6 +31,6 @@
 - Names are compared byte for byte, and any text is a name, even an empty one.
 - A target's size is checked against the elements drawn from it and those that the union holds. Elements held for targets are never evidence against a set.
 - If more of a target's held elements are covered than the sets' sizes allow, the sizes put no limit on that answer. It comes from the held elements alone, and is only exact if the target fits its capacity.
-- Each watch draws its own elements, even for a set or a name that was watched before. Which ones depends on the seed and on the earlier watches that succeeded.
+- Each watch draws its own elements, even for a set or a name that was watched before. Which ones depends on the seed, the name and how many targets have been dropped, and not on what else is watched.
 - A target's examples keep their order, so a missed one is given again until a set covers it.
 - A share is a float, so it's rounded. Its high end is only 0 if nothing can be covered.

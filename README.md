@@ -93,11 +93,11 @@ fn main() {
   union.add(GridBox([(2, 750), (1, 1_000_000)]))
 
   Console.print("{union.coverage("block").missed}")  // exactly 2
-  Console.print("{union.missed_examples("block", 5)}")  // [[1, 10], [1, 9]]
+  Console.print("{union.missed_examples("block", 5)}")  // [[1, 9], [1, 10]]
 
   district = union.coverage("district")
-  Console.print("{district.covered}")  // about 753200 (741366 to 764785)
-  Console.print("{district.share.value}")  // 0.7532
+  Console.print("{district.covered}")  // about 755900 (744108 to 767440)
+  Console.print("{district.share.value}")  // 0.7559
 }
 ```
 
@@ -124,7 +124,7 @@ So a large target with no missed examples may still have a small gap. It's only 
 
 An answer is cut to what's certain. Covered and missed are each at least the number of held elements seen to be so. Covered is at most the sum of the sets' sizes, and at most the union's size until the rate drops, unless what was seen shows that a size is false. An answer is called exact only when those limits meet.
 
-As for the union, the confidence is that of one answer, and assumes that you don't choose the sets by looking at the answers. **If you add sets to cover a large target's missed examples, its estimate will be too hopeful,** since those are the very elements that it counts. The examples stay right, and so do all the answers about a target that fits. The remedy is to watch the set under two names, take examples from one, and read the coverage from the other. Each watch draws its own elements, so the second stays fair as long as you never choose a set by its answers.
+As for the union, the confidence is that of one answer, and assumes that you don't choose the sets by looking at the answers. **If you add sets to cover a large target's missed examples, its estimate will be too hopeful,** since those are the very elements that it counts. The examples stay right, and so do all the answers about a target that fits. The remedy is to watch the set under two names, take examples from one, and read the coverage from the other. Each name draws its own elements, so the second stays fair as long as you never choose a set by its answers. That also holds in a separate run with the same seed, whatever else you watch and in whatever order. A name that you drop and watch again draws afresh.
 
 Watching draws the target's elements as `add` draws a set's, and tests each element of the union's sample once or twice. Each `add` then also tests every target's held elements that are still missed. A target with a capacity of 10,000 adds about 2 seconds to 100,000 boxes.
 
@@ -181,7 +181,7 @@ No set can be needed again, since an Estimator has nowhere to keep one.
 Everything about chance is only tested.
 - Each element of the union is held with a chance of 2^-halvings, however many sets cover it. The tests compare the sample with a plain version that tosses a coin for every element.
 - Estimates are centered on the truth, unless the certain limits cut them, and ranges hold it as often as they say. The argument for the union's range is in sampling/estimates.stet, and for a target's in sampling/coverage.stet. That's also tested with sets that are made from the estimator's own seed and its numbered streams.
-- Estimates and ranges stay fair when the capacity changes, even if it's chosen to make the range narrowest, and for a target's second name while the first one's missed examples get covered.
+- Estimates and ranges stay fair when the capacity changes, even if it's chosen to make the range narrowest, and for a target's second name while the first one's missed examples get covered, in the same run or another.
 - A target's range is as narrow as this page says.
 - Boxes, patterns and all the calls that give examples choose evenly.
 - An honest set doesn't repeat itself for long enough to be refused. If it draws evenly, the proved number of tries puts that chance below e^-64 for each element that's drawn.

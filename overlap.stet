@@ -71,9 +71,10 @@ pub type Estimator<Element: Key + Copy + Owned> {
   // Nor is it smaller than the most elements that were seen not to fit, when the rate dropped.
   internal readonly overflow_size: Size,
 
-  // Targets have their own generator, so that they can't change the union's draws.
+  // Each watch makes its own generator from the seed, so that it can't change the union's draws.
   internal readonly targets: Map<Text, Target<Element>>,
-  target_rng: Rng,
+  seed: Int,
+  targets_dropped: Size,
 }
   claim @held.size <= @capacity
   claim every each in @held { each.depth >= @halvings }
@@ -94,7 +95,8 @@ pub fn Estimator.new(capacity: Capacity, seed: Int) -> Estimator<Element> {
     total_size: Nat.zero(),
     overflow_size: 0,
     targets: Map(),
-    target_rng: generator(seed, "targets"),
+    seed,
+    targets_dropped: 0,
   }
 }
 
@@ -462,8 +464,9 @@ pub fn Estimator.watch<Element: Key + Copy + Owned, S: ImplicitSet of Element>(
   // Until the rate drops, the sample is the whole union, so it can stand in for the earlier sets.
   if @halvings > 0 { fail :too_late }
 
-  // The draws are made on a copy, so that a refusal doesn't change what later targets get.
-  var rng = copy @target_rng
+  // The name keeps two watches apart, even in separate runs. The count of drops does so for a name
+  // that's used again, with no need to remember the names that were dropped.
+  var rng = generator(@seed, "target {@targets_dropped} {name}")
   size = set.size()
   count = if size.to_u64() is some(small) and small < capacity { Int(small) } else { capacity }
   var elements = draw_checked(set, size, count, @held, edit rng) catch problem {
@@ -473,7 +476,6 @@ pub fn Estimator.watch<Element: Key + Copy + Owned, S: ImplicitSet of Element>(
   // Examples are then an even choice, even if the set tends to draw some elements first.
   rng.shuffle(edit elements)
   @targets.put(name, Target.new(size, elements, held_members(set, @held)))
-  @target_rng = rng
 }
 
 // Returns the held elements that a set has.
@@ -498,6 +500,7 @@ pub fn Estimator.drop_target(edit self, name: Str) fails UnknownTarget {
   }
 
   if @targets.swap_remove(name) is none { fail UnknownTarget { name } }
+  @targets_dropped += 1
 }
 
 // Estimates how much of a target the sets so far cover, and how much they miss.
@@ -547,7 +550,7 @@ fn Estimator.target(self, name: Str) -> read Target<Element> fails UnknownTarget
 
 // The two estimators differ in nothing but their targets.
 internal spec fn Estimator.has_same_union(self, other: Estimator<Element>) -> Bool {
-  identical(self, Estimator { ..other, targets: @targets, target_rng: @target_rng })
+  identical(self, Estimator { ..other, targets: @targets, targets_dropped: @targets_dropped })
 }
 
 spec fn holds<Element: Key + Owned>(held: [Held<Element>], element: Element) -> Bool {

@@ -255,7 +255,8 @@ fn thinned(count: Size, capacity: Capacity) -> Estimator<Int> {
     total_size: Nat.from_u64(1 << 40),
     overflow_size: capacity + 1,
     targets: Map(),
-    target_rng: random.new(2),
+    seed: 1,
+    targets_dropped: 0,
   }
 }
 

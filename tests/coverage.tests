@@ -191,10 +191,10 @@ test "the README's example of targets prints what it says" {
   union.add(GridBox([(1, 1_000_000), (1, 8)]))
   union.add(GridBox([(2, 750), (1, 1_000_000)]))
   expect "{union.coverage("block").missed}" == "exactly 2"
-  expect union.missed_examples("block", 5) == [[1, 10], [1, 9]]
+  expect union.missed_examples("block", 5) == [[1, 9], [1, 10]]
 
   // The true number is 751,008.
   district = union.coverage("district")
-  expect "{district.covered}" == "about 753200 (741366 to 764785)"
-  expect district.share.value == 0.7532
+  expect "{district.covered}" == "about 755900 (744108 to 767440)"
+  expect district.share.value == 0.7559
 }
