@@ -99,6 +99,12 @@ test "more room gives a better answer about later sets" {
   expect hits >= 180
 }
 
+test "a union is never left inexact in a capacity that it fits" {
+  var union = estimator_of([numbers(1, 20), numbers(11, 30)], 10, 1)
+  union.set_capacity(1000)
+  expect union.capacity < 30 or "{union.estimate()}" == "exactly 30"
+}
+
 test "a raised capacity says nothing about the union's size, and undoes no drop" (seed: Int) {
   var union = estimator_of(forty, 39, seed)
   union.set_capacity(each(40, 49, 50, Size.max_items()))
