@@ -19,9 +19,9 @@ pub fn answers_after(
   claim result.examples.all_distinct(element => element)
   claim every element in result.examples { is_covered(element, accepted) }
 
-  // A union that has always fitted is known in full, and only a right size is called exact.
+  // A union that fits the current capacity is known in full, and only a right size is called exact.
   claim if state_true_sizes(accepted) {
-    (result.halvings == 0) == (all_fit(result.history.earlier) and truth <= result.history.capacity)
+    (result.halvings == 0) == (truth <= result.history.capacity)
       and (if result.halvings == 0 {
         result.estimate.is_exact and result.examples.size == min(count, truth)
       })

@@ -78,7 +78,7 @@ fn expect_same_union(union: Estimator<Int>, model: Model) {
     <= model.union.size
     <= small(estimate.high)
     <= model.sum_of_sizes
-  expect model.has_overflowed or (estimate.is_exact and held == model.union)
+  expect model.union.size > model.capacity or (estimate.is_exact and held == model.union)
 }
 
 fn expect_agreement(union: Estimator<Int>, model: Model, name: Name) {
