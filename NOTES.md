@@ -1,10 +1,10 @@
 # Notes
 
 ## Open questions about the spec
-- **Is a union exact again once a raised capacity could hold it?** No. The spec says that it's exact while it "fits in the sample", but the ticket keeps the rate, and the dropped elements are gone. So rule 1 is read as "has always fitted", and it stays too late to watch. The alternative is to refuse a raise once the rate has dropped, which the ticket's case 5 rules out.
+None.
 
 ## Rules that must always hold
-1. While the union fits in the sample, and always has, its size is exact, even if some sets were refused on the way.
+1. While the union fits the current capacity, its size is exact, even if some sets were refused on the way. So once the rate has dropped, a capacity that the union may fit in is refused.
 2. Every held element belongs to some set that was seen, and none is held twice.
 3. The sample never holds more than the current capacity, and its rate drops only when it would overflow.
 4. No set is needed again after it has been added or watched.
@@ -18,7 +18,7 @@
 12. A target holds no more elements than its capacity, and one that fits is counted exactly. Given true sizes, whatever is called exact is right.
 13. A target's covered and missed elements add up to its size, as do one's low end and the other's high end.
 14. Watching, asking about or dropping a target never changes an answer about the union, and a call about a target that fails changes no later answer.
-15. A change of capacity drops the rate only as far as it must, and puts no new element in the sample.
+15. A change of capacity drops the rate only as far as it must, and puts no new element in the sample. A refused capacity changes no later answer.
 16. A change of the union's capacity never changes a target's examples.
 17. Watches with different names are fair checks on each other, even in separate runs with one seed. A name that's dropped and watched again draws afresh.
 

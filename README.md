@@ -25,7 +25,7 @@ fn main() {
 | `add(set)` | Adds a set, which is never needed again. It fails with a `BadSet`, and leaves the sample, the estimate and the targets as they were, if it finds that the set's answers disagree. |
 | `estimate(confidence = 0.95)` | Returns `size`, the range `low` to `high`, and `is_exact`. The confidence has to be above 0 and below 1. The numbers are `big.Nat`s, so 2^100000 is fine. |
 | `examples(count)` | Returns up to `count` different elements of the union, chosen evenly from the sample. |
-| `set_capacity(capacity)` | [Changes the capacity](#changing-the-capacity) between sets. It has to be at least 1. |
+| `set_capacity(capacity)` | [Changes the capacity](#changing-the-capacity) between sets. It has to be at least 1. Once the rate has dropped, it fails with a `CapacityTooHigh` if the union may fit in that capacity. |
 | `capacity`, `sample_size()`, `halvings` | How many elements may be held, how many are, and the sampling rate, which is 2^-halvings. |
 
 ## Sets
@@ -76,6 +76,17 @@ Call `union.set_capacity(100_000)` between sets, as often as you like. Later set
 - **Raising it** gives later sets more room before the rate next drops. The sample and the rate stay as they are, so nothing that was dropped comes back. The answer only gets better as later sets grow the union and fill the room, and adding the same sets again doesn't help.
 - **Lowering it** leaves the sample and the rate alone if the sample still fits. Otherwise the rate drops at once, just far enough to fit, and the memory is freed. That counts like any other drop: it's then too late to watch a target, and a target's limit becomes the sum of the sets' sizes.
 - **Giving the capacity that it already has** changes nothing.
+
+**How far you can raise it.** Before the rate drops, nothing is refused. Afterward, a union that fitted could no longer be counted exactly, so the capacity has to stay below the size that the union is certain to have. That's the greatest of these:
+- The size of its largest set.
+- The number of elements that were held just before a lower capacity thinned the sample.
+- One more than any capacity that a set overflowed.
+
+Any other capacity is refused, even if the size is exact for now. The call fails with a `CapacityTooHigh`, whose `highest` is the highest capacity that would be accepted, and changes nothing. **A stream of small sets leaves little or no room to raise,** however large its union is, so give it enough capacity before the rate drops. To take as much as you can get, write:
+
+```stet
+union.set_capacity(100_000) catch refusal { union.set_capacity(refusal.highest) }
+```
 
 You may choose a capacity by looking at the answers, and the range keeps its confidence.
 
@@ -134,13 +145,14 @@ The proofs cover exact answers, examples and the limits that are certain. **That
 These rules hold after any mix of calls, including ones that fail, and the union is that of the sets that were accepted. A rule marked † assumes that the sets and the target state their true sizes, which the package can't always check.
 
 **The union.**
-- If the union has always fitted its capacity, its size is exact, the rate hasn't dropped, and `examples` can give all of it. †
+- If the union fits the current capacity, its size is exact, the rate hasn't dropped, and `examples` can give all of it. †
 - A size that's called exact is right. †
 - Every held element, and so every example, belongs to an accepted set, and none comes twice.
 - The sample never holds more than the current capacity.
 - A set replaces no more held elements than its stated size. Until the rate drops, no held element is lost.
 - The rate never rises. It drops only when the sample would overflow, and just far enough to fit. Each element is given a random number of halvings that it survives, and a drop keeps all that survive it.
-- `set_capacity` gives the capacity that you ask for. If the sample fits, nothing else changes. It never adds an element, or changes a target's examples.
+- `set_capacity` is refused just when [this page says](#changing-the-capacity). It then gives the highest capacity that would be accepted, and changes nothing.
+- Otherwise it gives the capacity that you ask for, and if the sample fits, nothing else changes. It never adds an element, or changes a target's examples.
 
 **The estimate, once the rate has dropped.**
 - It's the sample's size times 2^halvings, with the range that the formula gives for that sample, the current capacity and your confidence. The formula itself is only tested.
@@ -153,7 +165,7 @@ These rules hold after any mix of calls, including ones that fail, and the union
 - A target holds as many elements as its capacity and its size allow.
 - A target that fits its capacity is counted exactly, and all of it can be listed. Any count that's called exact is right. †
 - Covered and missed add up to the target's size, as do one's low end and the other's high end. Each keeps to what's certain, and is called exact just when that leaves one answer. Otherwise its estimate and range are only tested, and the share always is.
-- Targets don't change which sets `add` accepts, or the union's estimates and examples.
+- Targets don't change which sets and capacities are accepted, or the union's estimates and examples.
 - `name_in_use`, `too_late` and `UnknownTarget` are each reported just when they apply. A call about a target that fails changes nothing.
 
 **Refusals.** The first two are proved for `add`. That `watch` refuses a set for the same faults, and no others, is only tested.

@@ -56,6 +56,16 @@ UnknownTarget is Shown {
   fn text(self) -> Text { "no target is named {@name}" }
 }
 
+// The rate has dropped, and the union may fit in the capacity that was asked for. `highest` is the
+// highest that would be accepted.
+pub data CapacityTooHigh { highest: Capacity }
+
+CapacityTooHigh is Shown {
+  fn text(self) -> Text {
+    "the capacity can be at most {@highest}, since the union has outgrown its sample"
+  }
+}
+
 internal data Held<Element: Owned> { element: Element, depth: Depth }
 
 pub type Estimator<Element: Key + Copy + Owned> {
@@ -80,6 +90,9 @@ pub type Estimator<Element: Key + Copy + Owned> {
   claim every each in @held { each.depth >= @halvings }
   claim @total_size.value() >= max(@largest_size.value(), @held.size)
   claim @total_size.value() >= @overflow_size and (@halvings > 0) == (@overflow_size > 0)
+
+  // A union that can't be counted exactly any more is certain not to fit.
+  claim if @halvings > 0 { @capacity < max(@largest_size.value(), @overflow_size) }
 
 // The same seed and the same sets always give the same answers.
 pub fn Estimator.new(capacity: Capacity, seed: Int) -> Estimator<Element> {
@@ -357,10 +370,16 @@ proof fn thinning_twice<Element: Owned>(held: [Held<Element>], first: Int, secon
 
 // Changes the most elements that the union's sample may hold. If it has more, the rate drops until
 // it fits. Targets keep their own capacities and elements.
-pub fn Estimator.set_capacity(edit self, capacity: Capacity) {
+pub fn Estimator.set_capacity(edit self, capacity: Capacity) fails CapacityTooHigh {
+  spec certain = max(old @largest_size.value(), old @overflow_size)
   claim terminates
-  claim @capacity == capacity and identical(@targets, old @targets)
-  claim if old @held.size <= capacity { identical(self, Estimator { ..old self, capacity }) }
+  claim fails == (old @halvings > 0 and capacity >= certain)
+  claim if fails refusal { refusal.highest == certain - 1 and identical(self, old self) }
+  claim if succeeds { @capacity == capacity }
+  claim identical(@targets, old @targets)
+  claim if succeeds and old @held.size <= capacity {
+    identical(self, Estimator { ..old self, capacity })
+  }
 
   // The sample loses just the elements that don't survive the new rate, and gains none.
   claim identical(@held, (old @held).filter(each => each.depth >= @halvings))
@@ -375,6 +394,11 @@ pub fn Estimator.set_capacity(edit self, capacity: Capacity) {
 
   claim @largest_size == old @largest_size and @total_size == old @total_size
 
+  // A union that fits has to be exact, and the elements that were dropped can't be had back.
+  if @halvings > 0 and @least_size().to_u64() is some(least) and least <= capacity {
+    fail CapacityTooHigh { highest: Int(least) - 1 }
+  }
+
   if @held.size > capacity {
     @overflow_size = max(@overflow_size, @held.size)
     @halvings = thin(edit @held, @halvings, capacity)
@@ -382,6 +406,12 @@ pub fn Estimator.set_capacity(edit self, capacity: Capacity) {
   }
 
   @capacity = capacity
+}
+
+// Returns how many elements the union is certain to have, once the rate has dropped.
+fn Estimator.least_size(self) -> Nat {
+  overflow_size = Nat.from_u64(u64(@overflow_size))
+  if @largest_size.compare(overflow_size) > 0 { @largest_size } else { overflow_size }
 }
 
 // Estimates the size of the union of the sets so far.
@@ -407,10 +437,8 @@ pub fn Estimator.estimate(self, confidence: Confidence = 0.95) -> Estimate {
 
   if @halvings == 0 { return estimates.exactly(Nat.from_u64(u64(@held.size))) }
 
-  // With a raised capacity, the sample may hold more elements than ever overflowed it.
-  seen = Nat.from_u64(u64(max(@overflow_size, @held.size)))
-  at_least = if @largest_size.compare(seen) > 0 { @largest_size } else { seen }
-  estimates.from_sample(@held.size, @halvings, @capacity, confidence).within(at_least, @total_size)
+  scaled_up = estimates.from_sample(@held.size, @halvings, @capacity, confidence)
+  scaled_up.within(@least_size(), @total_size)
 }
 
 // Returns `count` different elements of the union, or the whole sample if it has fewer. Each

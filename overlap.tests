@@ -208,7 +208,7 @@ test "rates, sample sizes and held elements come up as often as with real coins"
 
 test "they still do if the capacity changes after each set" {
   // The first of these ends by thinning a sample that had the whole union.
-  capacities = each([40, 40, 40, 40, 40, 6], [2, 30, 5, 20, 3, 9], [20, 12, 8, 30, 30, 2])
+  capacities = each([40, 40, 40, 40, 40, 6], [2, 24, 5, 20, 3, 9], [20, 12, 8, 24, 24, 2])
   var rng = random.new(-1)
   var our_shapes = Map<(Int, Int), Int>(), plain_shapes = Map<(Int, Int), Int>()
   var our_elements = Map<Int, Int>(), plain_elements = Map<Int, Int>()

@@ -7,8 +7,8 @@ part proofs/capacity, proofs/targets
 import big { Nat }
 import random { Rng }
 import ./overlap {
-  BadSet, Bits, Capacity, Confidence, Coverage, Estimate, Estimator, GridBox, ImplicitSet, Pattern,
-  Point, has_no_repeats,
+  BadSet, Bits, Capacity, CapacityTooHigh, Confidence, Coverage, Estimate, Estimator, GridBox,
+  ImplicitSet, Pattern, Point, has_no_repeats,
 }
 import ./sampling/coverage { adds_up }
 import ./sampling/depths { deepest }

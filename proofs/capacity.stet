@@ -73,37 +73,31 @@ pub fn examples_around_change(
   claim if succeeds { result.0 == result.1 }
 
   before = (union.covered_examples(name, count), union.missed_examples(name, count))
-  union.set_capacity(capacity)
+  union.set_capacity(capacity) catch _ {}
   (before, (union.covered_examples(name, count), union.missed_examples(name, count)))
 }
 
-// Targets make no difference to a change of capacity, any more than to an add.
+// Targets make no difference to a change of capacity or its refusal, any more than to an add.
 pub fn set_both_capacities(
   edit one: Estimator<Int>,
   edit other: Estimator<Int>,
   capacity: Capacity,
-) {
+) -> (CapacityTooHigh?, CapacityTooHigh?) {
   proved require one.has_same_union(other)
-  claim one.has_same_union(other)
+  claim result.0 == result.1 and one.has_same_union(other)
 
-  one.set_capacity(capacity)
-  other.set_capacity(capacity)
+  (capacity_refusal(edit one, capacity), capacity_refusal(edit other, capacity))
 }
 
-fn set_capacity_after(
-  edit union: Estimator<Int>,
-  capacity: Capacity,
-  earlier: [Stage],
-  accepted: List<AnySet>,
-) {
-  proved require follows(union, accepted), drops_when_due(union, earlier, accepted)
-  claim follows(union, accepted)
-  claim union.capacity == capacity and identical(union.targets, old union.targets)
-  claim drops_when_due(
-    union,
-    earlier + [Stage { capacity: old union.capacity, accepted }],
-    accepted,
-  )
+inline fn capacity_refusal(edit union: Estimator<Int>, capacity: Capacity) -> CapacityTooHigh? {
+  union.set_capacity(capacity) catch problem { return problem }
+  none
+}
+
+fn set_capacity_after(edit union: Estimator<Int>, capacity: Capacity, accepted: [AnySet]) {
+  proved require follows(union, accepted)
+  claim follows(union, accepted) and identical(union.targets, old union.targets)
+  claim union.capacity == if succeeds { capacity } else { old union.capacity }
 
   proof count_held(union, accepted)
   union.set_capacity(capacity)
@@ -117,15 +111,4 @@ proof fn count_held(union: Estimator<Int>, accepted: [AnySet]) {
   if state_true_sizes(accepted) {
     pigeonhole(union.held, each => each.element, union_of(accepted))
   }
-}
-
-// The rate has dropped just if the union has ever been larger than the capacity that it then had.
-spec fn drops_when_due(union: Estimator<Int>, earlier: [Stage], accepted: [AnySet]) -> Bool {
-  if state_true_sizes(accepted) {
-    (union.halvings == 0) == (all_fit(earlier) and union_of(accepted).size <= union.capacity)
-  }
-}
-
-spec fn all_fit(stages: [Stage]) -> Bool {
-  every stage in stages { union_of(stage.accepted).size <= stage.capacity }
 }

@@ -8,12 +8,9 @@ pub type Call = add(AnySet) | watch(Text, AnySet, Capacity) | drop(Text) | set_c
 // A target as it was given, and the number of sets that had been accepted by then.
 pub data Watch { set: AnySet, capacity: Capacity, earlier: Size }
 
-// A capacity that the union was given, and the sets that had been accepted when it was replaced.
-pub data Stage { capacity: Capacity, accepted: List<AnySet> }
-
-// The sets that were accepted, the target that has the name at the end, if any, and the union's
-// last capacity and earlier ones.
-pub data History { accepted: List<AnySet>, watch: Watch?, capacity: Capacity, earlier: List<Stage> }
+// The sets that were accepted, the target that has the name at the end, if any, and the last
+// capacity that the union accepted.
+pub data History { accepted: List<AnySet>, watch: Watch?, capacity: Capacity }
 
 pub data Examples { history: History, covered: List<Int>, missed: List<Int> }
 
@@ -131,17 +128,16 @@ fn make_calls(
   claim follows(result.0, result.1.accepted)
   claim tracks(result.0.targets.get(name), result.1.watch, result.1.accepted)
   claim result.0.capacity == result.1.capacity
-  claim drops_when_due(result.0, result.1.earlier, result.1.accepted)
 
   var union = Estimator<Int>.new(capacity, seed), accepted = List<AnySet>(), watch: Watch? = none
-  var current = capacity, earlier = List<Stage>()
+  var current = capacity
   for call in calls {
     invariant follows(union, accepted) and tracks(union.targets.get(name), watch, accepted)
-    invariant union.capacity == current and drops_when_due(union, earlier, accepted)
+    invariant union.capacity == current
 
     match call {
       :add(set) => {
-        add_watched(edit union, set, accepted, earlier, name, watch) catch _ { continue }
+        add_watched(edit union, set, accepted, name, watch) catch _ { continue }
         accepted.push(set)
       }
       :watch(other, set, room) => {
@@ -155,28 +151,24 @@ fn make_calls(
         if other == name { watch = none }
       }
       :set_capacity(room) => {
-        set_capacity_after(edit union, room, earlier, accepted)
-        earlier.push(Stage { capacity: current, accepted })
+        set_capacity_after(edit union, room, accepted) catch _ { continue }
         current = room
       }
     }
   }
 
-  (union, History { accepted, watch, capacity: current, earlier })
+  (union, History { accepted, watch, capacity: current })
 }
 
 fn add_watched(
   edit union: Estimator<Int>,
   set: AnySet,
   accepted: [AnySet],
-  earlier: [Stage],
   name: Text,
   watch: Watch?,
 ) {
   proved require follows(union, accepted), tracks(union.targets.get(name), watch, accepted)
-  proved require drops_when_due(union, earlier, accepted)
   claim union.capacity == old union.capacity
-  claim drops_when_due(union, earlier, if succeeds { accepted + [set] } else { accepted })
   claim if succeeds { follows(union, accepted + [set]) } else { follows(union, accepted) }
   claim if succeeds { tracks(union.targets.get(name), watch, accepted + [set]) }
   claim if fails { identical(union.targets, old union.targets) }

@@ -1,7 +1,7 @@
 // Changing the union's capacity, through the names that a user sees.
 
 import big { Nat }
-import overlap { Capacity, Estimate, Estimator, GridBox, Point }
+import overlap { Bits, Capacity, CapacityTooHigh, Estimate, Estimator, GridBox, Pattern, Point }
 import ../sampling/spans { Span, span }
 
 // Both ends are included.
@@ -101,22 +101,81 @@ test "more room gives a better answer about later sets" {
 
 test "a union is never left inexact in a capacity that it fits" {
   var union = estimator_of([numbers(1, 20), numbers(11, 30)], 10, 1)
-  union.set_capacity(1000)
+  union.set_capacity(1000) catch _ {}
   expect union.capacity < 30 or "{union.estimate()}" == "exactly 30"
 }
 
+fn expect_refused(edit union: Estimator<Int>, capacity: Capacity, highest: Capacity) {
+  before = copy union
+  expect union.set_capacity(capacity) fails refusal and refusal.highest == highest
+  expect union.capacity == before.capacity
+  expect union.estimate() == before.estimate() and held(union) == held(before)
+}
+
+test "a raise has to stay below the largest set, and a refusal leaves no trace" (seed: Int) {
+  var union = estimator_of([numbers(1, 20)], 10, seed)
+  expect "{union.estimate()}" == "exactly 20"
+  expect_refused(edit union, 100, highest: 19)
+
+  union.add(numbers(11, 30))
+  for capacity in [1000, 20] { expect_refused(edit union, capacity, highest: 19) }
+  var unrefused = estimator_of([numbers(1, 20), numbers(11, 30)], 10, seed)
+  expect union.capacity == 10
+  expect union.estimate() == unrefused.estimate() and held(union) == held(unrefused)
+
+  union.set_capacity(19)
+  union.add(numbers(1, 30))
+  expect_refused(edit union, 30, highest: 29)
+  union.set_capacity(29)
+
+  unrefused.set_capacity(19)
+  unrefused.add(numbers(1, 30))
+  unrefused.set_capacity(29)
+  expect union.estimate() == unrefused.estimate() and held(union) == held(unrefused)
+}
+
+test "a raise may go up to what was held before a lower capacity" (seed: Int) {
+  var union = estimator_of(forty, 100, seed)
+  union.set_capacity(39)
+  for capacity in [100, 40, Size.max_items()] { expect_refused(edit union, capacity, highest: 39) }
+  for capacity in [5, 39] { expect union.set_capacity(capacity) succeeds }
+}
+
+test "a stream of small sets leaves no room to raise" (seed: Int) {
+  var union = estimator_of(List.filled_by(500, at => span(at + 1, 1)), 10, seed)
+  expect_refused(edit union, 11, highest: 10)
+  expect union.set_capacity(10) succeeds
+}
+
+test "a large set leaves room to raise" (seed: Int) {
+  var union = estimator_of([numbers(1, 1_000_000)], 100, seed)
+  for capacity in [10_000, 999_999] { expect union.set_capacity(capacity) succeeds }
+  expect_refused(edit union, 1_000_000, highest: 999_999)
+
+  var strings = Estimator<Bits>.new(100, seed)
+  strings.add(Pattern.parse("?".repeat(200)))
+  for capacity in [1_000_000_000, Size.max_items()] {
+    expect strings.set_capacity(capacity) succeeds
+  }
+}
+
+test "a refusal says how high the capacity can be" {
+  expect "{CapacityTooHigh { highest: 19 }}".contains("at most 19")
+}
+
 test "a raised capacity says nothing about the union's size, and undoes no drop" (seed: Int) {
-  var union = estimator_of(forty, 39, seed)
-  union.set_capacity(each(40, 49, 50, Size.max_items()))
+  var union = estimator_of(forty, 100, seed)
+  union.set_capacity(5)
+  union.set_capacity(each(6, 30, 39))
   expect not union.estimate().is_exact and is_within(union.estimate(), 40, 50)
   expect small(union.estimate().low) == 40
   expect union.watch("a", numbers(1, 5), 5) fails :too_late
 }
 
 test "a range is never below the number of elements that are held" (seed: Int) {
-  var union = estimator_of([numbers(1, 2)], 1, seed)
-  union.set_capacity(100)
-  for element in 3..=40 {
+  var union = estimator_of([numbers(1, 11)], 1, seed)
+  union.set_capacity(10)
+  for element in 12..=100 {
     union.add(numbers(element, element))
     expect is_within(union.estimate(), union.sample_size(), element)
   }

@@ -26,6 +26,7 @@ type Model {
   union: Set<Int> = Set(),
   sum_of_sizes: Int = 0,
   has_overflowed: Bool = false,
+  certain_size: Int = 0,
   targets: Map<Name, ListedTarget> = Map(),
 }
 
@@ -34,9 +35,16 @@ fn listed(start: Int, count: Size) -> List<Int> { List.filled_by(count, at => st
 fn small(n: Nat) -> Int { Int(n.to_u64() else panic("the test's sizes are small")) }
 
 fn take_step(edit union: Estimator<Int>, edit model: Model, step: Step) {
+  // These two depend on the draws, so the model has to be told them.
+  (halvings, held) = (union.halvings, union.sample_size())
   match step {
     :add(start, count) => {
       union.add(span(start, count))
+      model.certain_size = max(model.certain_size, count)
+      if union.halvings > halvings {
+        model.certain_size = max(model.certain_size, model.capacity + 1)
+      }
+
       model.union.extend(listed(start, count))
       model.sum_of_sizes += count
     }
@@ -57,8 +65,13 @@ fn take_step(edit union: Estimator<Int>, edit model: Model, step: Step) {
     } else {
       union.drop_target(name.name)
     }
+    :set_capacity(room) if model.has_overflowed and room + 1 >= model.certain_size => {
+      expect union.set_capacity(room + 1) fails refusal
+        and refusal.highest == model.certain_size - 1
+    }
     :set_capacity(room) => {
       union.set_capacity(room + 1)
+      if held > room + 1 { model.certain_size = max(model.certain_size, held) }
       model.capacity = room + 1
     }
   }
@@ -159,17 +172,18 @@ test "targets change no answer about the union, whatever the sets say" (
 ) {
   var union = Estimator<Int>.new(room + 1, seed), plain = Estimator<Int>.new(room + 1, seed)
   for call in calls {
-    // The test above checks when these two fail.
+    // The test above checks when these three fail.
     match call {
       :add(offer) => expect refusal(edit union, offer.set()) == refusal(edit plain, offer.set())
       :watch(name, offer, spare) => union.watch(name.name, offer.set(), spare + 1) catch _ {}
       :drop(name) => union.drop_target(name.name) catch _ {}
       :set_capacity(spare) => {
-        union.set_capacity(spare + 1)
-        plain.set_capacity(spare + 1)
+        union.set_capacity(spare + 1) catch _ {}
+        plain.set_capacity(spare + 1) catch _ {}
       }
     }
 
+    expect union.capacity == plain.capacity
     expect union.estimate() == plain.estimate() and union.examples(100) == plain.examples(100)
   }
 }
