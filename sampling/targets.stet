@@ -40,6 +40,8 @@ pub fn Target.cover<Element: Key + Copy + Owned, S: ImplicitSet of Element>(edit
 // Returns up to `count` of the covered probes, or of the missed ones. They're in a random order, so
 // the first few are an even choice.
 pub fn Target.examples(self, is_covered: Bool, count: Size) -> List<Element> {
+  spec all = @probes.filter(probe => probe.is_covered == is_covered).map(probe => probe.element)
+  claim result.is_prefix_of(all)
   claim result.size == min(count, @probes.count(probe => probe.is_covered == is_covered))
   claim if @elements().all_distinct(element => element) { result.all_distinct(element => element) }
   claim every element in result {

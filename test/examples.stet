@@ -28,6 +28,31 @@ fn ask_a_large_target() {
   check_asking("one covered example", count => union.covered_examples("a", count))
 }
 
+// A search from the start would be quick above, and slow here.
+fn ask_when_the_example_is_last_or_absent() {
+  var union = Estimator<Point>.new(10, 1)
+  for name in ["a", "b"] { union.watch(name, GridBox([(1, million)]), million) }
+  check_asking("no covered example", count => union.covered_examples("a", count))
+
+  last_of_a = union.missed_examples("a", million)[million - 1][0]
+  last_of_b = union.missed_examples("b", million)[million - 1][0]
+  union.add(GridBox([(last_of_a, last_of_a)]))
+  check_asking("a covered example that's last", count => union.covered_examples("a", count))
+
+  union.add(GridBox([(0, last_of_b - 1)]))
+  union.add(GridBox([(last_of_b + 1, million + 1)]))
+  check_asking("a missed example that's last", count => union.missed_examples("b", count))
+
+  union.add(GridBox([(1, million)]))
+  check_asking("no missed example", count => union.missed_examples("b", count))
+}
+
+fn ask_a_large_union() {
+  var union = Estimator<Point>.new(million, 1)
+  union.add(GridBox([(1, million)]))
+  check_asking("one example of the union", count => union.examples(count))
+}
+
 // Asking mustn't take longer than adding, or it would more than double the time.
 fn close_gaps_one_at_a_time(size: Size) {
   var union = Estimator<Point>.new(100, 1), asking = 0s, adding = 0s
@@ -47,6 +72,8 @@ fn close_gaps_one_at_a_time(size: Size) {
 }
 
 fn main() {
+  ask_a_large_union()
   ask_a_large_target()
+  ask_when_the_example_is_last_or_absent()
   close_gaps_one_at_a_time(100_000)
 }
