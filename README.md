@@ -137,7 +137,7 @@ An answer is cut to what's certain. Covered and missed are each at least the num
 
 As for the union, the confidence is that of one answer, and assumes that you don't choose the sets by looking at the answers. **If you add sets to cover a large target's missed examples, its estimate will be too hopeful,** since those are the very elements that it counts. The examples stay right, and so do all the answers about a target that fits. The remedy is to watch the set under two names, take examples from one, and read the coverage from the other. Each name draws its own elements, so the second stays fair as long as you never choose a set by its answers. That also holds in a separate run with the same seed, whatever else you watch and in whatever order. A name that you drop and watch again draws afresh.
 
-Watching draws the target's elements as `add` draws a set's, and tests each element of the union's sample once or twice. Each `add` then also tests every target's held elements that are still missed. A target with a capacity of 10,000 adds about 2 seconds to 100,000 boxes.
+Watching draws the target's elements as `add` draws a set's, and tests each element of the union's sample once or twice. Each `add` then also tests every target's held elements that are still missed. A target with a capacity of 10,000 adds about 2 seconds to 100,000 boxes. Asking for one example takes the same short time at any capacity. Asking for more passes over the held elements as far as the last one that's given.
 
 ## What's proved
 The proofs cover exact answers, examples and the limits that are certain. **That an estimate is near the truth is [only tested](#whats-only-tested).**

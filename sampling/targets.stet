@@ -12,7 +12,12 @@ pub data Probe<Element: Owned> { element: Element, is_covered: Bool }
 pub type Target<Element: Key + Copy + Owned> {
   pub readonly size: Nat,
   pub readonly probes: List<Probe<Element>>,
+
+  // Where the search for each kind of example starts. It's the end if there's none of that kind.
+  first_covered: Size,
+  first_missed: Size,
 }
+  claim is_first(@probes, @first_covered, true) and is_first(@probes, @first_missed, false)
   claim @probes.size <= @size.value()
   claim if @size.value() > 0 { @probes.size > 0 }
 
@@ -22,19 +27,37 @@ pub fn Target.new(size: Nat, elements: [Element], covered: Set<Element>) -> Targ
   claim result.size == size and result.elements() == elements
   claim every probe in result.probes { probe.is_covered == covered.has(probe.element) }
 
+  probes = elements.map(element => Probe { element, is_covered: covered.has(element) })
   Target {
     size,
-    probes: elements.map(element => Probe { element, is_covered: covered.has(element) }),
+    first_covered: find_next(probes, from: 0, is_covered: true),
+    first_missed: find_next(probes, from: 0, is_covered: false),
+    probes,
   }
+}
+
+// Returns the position of the next probe that's covered, or missed, or else the end.
+fn find_next<Element: Owned>(probes: [Probe<Element>], from: Size, is_covered: Bool) -> Size {
+  for at in from..probes.size {
+    if probes[at].is_covered == is_covered { return at }
+  }
+
+  probes.size
 }
 
 // Marks the probes that are in a set.
 pub fn Target.cover<Element: Key + Copy + Owned, S: ImplicitSet of Element>(edit self, set: S) {
   claim @is_after(old self, set)
 
-  for edit probe in @probes {
-    if not probe.is_covered and set.has(probe.element) { probe.is_covered = true }
+  for at in @first_missed..@probes.size {
+    edit probe = @probes[at]
+    if not probe.is_covered and set.has(probe.element) {
+      probe.is_covered = true
+      @first_covered = min(@first_covered, at)
+    }
   }
+
+  @first_missed = find_next(@probes, from: @first_missed, is_covered: false)
 }
 
 // Returns up to `count` of the covered probes, or of the missed ones. They're in a random order, so
@@ -48,9 +71,20 @@ pub fn Target.examples(self, is_covered: Bool, count: Size) -> List<Element> {
     any probe in @probes { probe.element == element and probe.is_covered == is_covered }
   }
 
-  var elements = @probes.filter(probe => probe.is_covered == is_covered).map(probe => probe.element)
-  elements.truncate(count)
+  first = if is_covered { @first_covered } else { @first_missed }
+  var elements = List<Element>()
+  for probe in @probes[first..] {
+    if elements.size == count { break }
+    if probe.is_covered == is_covered { elements.push(probe.element) }
+  }
+
   elements
+}
+
+spec fn is_first<Element: Owned>(probes: [Probe<Element>], first: Int, is_covered: Bool) -> Bool {
+  0 <= first <= probes.size
+    and (every at in 0..first { probes[at].is_covered != is_covered })
+    and (first == probes.size or probes[first].is_covered == is_covered)
 }
 
 pub spec fn Target.elements(self) -> [Element] { @probes.map(probe => probe.element) }
