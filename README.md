@@ -15,7 +15,7 @@ fn main() {
   union.add(GridBox([(1, 1_000_000), (1, 2_000_000)]))
   union.add(GridBox([(1, 2_000_000), (1, 1_000_000)]))
   Console.print("{union.estimate()}")  // about 2.99e12 (2.84e12 to 3.14e12)
-  Console.print("{union.examples(2)}")  // [[224261, 672345], [137571, 575275]]
+  Console.print("{union.examples(2)}")  // [[22917, 1883722], [293146, 134690]]
 }
 ```
 
@@ -69,7 +69,7 @@ The range is cautious, and the real error is usually under a third of that. Its 
 
 The rate never rises, so over a long stream, unlucky overflows leave a tiny sample much smaller than its capacity. With a capacity of 10 it may end up empty, and then there are no examples.
 
-Each `add` tests every held element once, or twice if the set is about as small as the sample or smaller, and draws up to `capacity` + 1 new ones. With a capacity of 10,000, 100,000 boxes or 200-bit patterns take about 2 seconds. A set that's sampled in full has to be drawn until each of its n elements has come up, which takes about n ln n draws.
+Each `add` tests every held element once, or twice if the set is about as small as the sample or smaller, and draws up to `capacity` + 1 new ones. With a capacity of 10,000, 100,000 boxes or 200-bit patterns take about 2 seconds. A set that's sampled in full has to be drawn until each of its n elements has come up, which takes about n ln n draws. The time that `examples` takes goes by how many it gives.
 
 ## Changing the capacity
 Call `union.set_capacity(100_000)` between sets, as often as you like. Later sets are held to the new capacity, and targets keep their own capacities and elements.
@@ -160,7 +160,7 @@ These rules hold after any mix of calls, including ones that fail, and the union
 - That cut never takes the true size out of a range. †
 
 **Targets.**
-- Every covered example is in its target and in an accepted set. Every missed example is in its target and in no set that was accepted since the watch. No example comes twice.
+- Every covered example is in its target and in an accepted set. Every missed example is in its target and in no set that was accepted since the watch. No example comes twice, and they're given in the order that they're held, so fewer are the first of more.
 - A missed example isn't in a set from before the watch either. †
 - A target holds as many elements as its capacity and its size allow.
 - A target that fits its capacity is counted exactly, and all of it can be listed. Any count that's called exact is right. †

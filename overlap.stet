@@ -452,8 +452,12 @@ pub fn Estimator.examples(self, count: Size) -> List<Element> {
 
   // The sample is in the order of the stream, so its first few would favor the oldest sets.
   var seeds = copy @rng
-  var rng = random.new(seeds.next()), elements = @held.map(each => each.element)
-  rng.shuffle(edit elements)
+  var rng = random.new(seeds.next())
+  if count < @held.size / 16 { return rng.sample(@held, count).map(each => each.element) }
+
+  // This picks the same elements as `sample`, and is several times as fast for many of them.
+  var elements = @held.map(each => each.element)
+  for at in 0..min(count, elements.size) { elements.swap(at, at + rng.below(elements.size - at)) }
   elements.truncate(count)
   elements
 }

@@ -306,6 +306,12 @@ test "examples are different held elements, as many as there are" (seed: Int, co
   expect examples.all(element => union.elements().has(element))
 }
 
+test "fewer examples are the first of more" (seed: Int) {
+  union = estimator_of([span(0, 200)], 200, seed)
+  all = union.examples(200)
+  for count in 0..=40 { expect union.examples(count) == all[..count] }
+}
+
 test "examples stay the same until the next add, and asking changes nothing later" (seed: Int) {
   var union = estimator_of([span(0, 1000)], 20, seed)
   expect union.examples(5) == union.examples(5)

@@ -218,5 +218,5 @@ test "the same capacity leaves the README's first example as it was" {
   }
 
   expect "{union.estimate()}" == "about 2.99e12 (2.84e12 to 3.14e12)"
-  expect union.examples(2) == [[224_261, 672_345], [137_571, 575_275]]
+  expect union.examples(2) == [[22_917, 1_883_722], [293_146, 134_690]]
 }
