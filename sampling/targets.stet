@@ -38,6 +38,10 @@ pub fn Target.new(size: Nat, elements: [Element], covered: Set<Element>) -> Targ
 
 // Returns the position of the next probe that's covered, or missed, or else the end.
 fn find_next<Element: Owned>(probes: [Probe<Element>], from: Size, is_covered: Bool) -> Size {
+  claim if from <= probes.size and every at in 0..from { probes[at].is_covered != is_covered } {
+    is_first(probes, result, is_covered)
+  }
+
   for at in from..probes.size {
     if probes[at].is_covered == is_covered { return at }
   }
@@ -49,15 +53,20 @@ fn find_next<Element: Owned>(probes: [Probe<Element>], from: Size, is_covered: B
 pub fn Target.cover<Element: Key + Copy + Owned, S: ImplicitSet of Element>(edit self, set: S) {
   claim @is_after(old self, set)
 
-  for at in @first_missed..@probes.size {
-    edit probe = @probes[at]
+  var has_changed = false
+  for edit probe in @probes {
+    invariant has_changed or identical(@probes, old @probes)
+
     if not probe.is_covered and set.has(probe.element) {
       probe.is_covered = true
-      @first_covered = min(@first_covered, at)
+      has_changed = true
     }
   }
 
-  @first_missed = find_next(@probes, from: @first_missed, is_covered: false)
+  if has_changed {
+    @first_covered = find_next(@probes, from: 0, is_covered: true)
+    @first_missed = find_next(@probes, from: @first_missed, is_covered: false)
+  }
 }
 
 // Returns up to `count` of the covered probes, or of the missed ones. They're in a random order, so
