@@ -84,7 +84,7 @@ pub type Estimator<Element: Key + Copy + Owned> {
   // Each watch makes its own generator from the seed, so that it can't change the union's draws.
   internal readonly targets: Map<Text, Target<Element>>,
   seed: Int,
-  targets_dropped: Size,
+  targets_dropped: u64,  // It's only hashed, so it may wrap.
 }
   claim @held.size <= @capacity
   claim every each in @held { each.depth >= @halvings }
@@ -532,7 +532,7 @@ pub fn Estimator.drop_target(edit self, name: Str) fails UnknownTarget {
   }
 
   if @targets.swap_remove(name) is none { fail UnknownTarget { name } }
-  @targets_dropped += 1
+  @targets_dropped = @targets_dropped +% 1
 }
 
 // Estimates how much of a target the sets so far cover, and how much they miss.
