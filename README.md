@@ -160,7 +160,7 @@ These rules hold after any mix of calls, including ones that fail, and the union
 - That cut never takes the true size out of a range. †
 
 **Targets.**
-- Every covered example is in its target and in an accepted set. Every missed example is in its target and in no set that was accepted since the watch. No example comes twice, and they're given in the order that they're held, so fewer are the first of more.
+- Every covered example is in its target and in an accepted set. Every missed example is in its target and in no set that was accepted since the watch. No example comes twice, and asking for fewer gives the first of those that asking for more would.
 - A missed example isn't in a set from before the watch either. †
 - A target holds as many elements as its capacity and its size allow.
 - A target that fits its capacity is counted exactly, and all of it can be listed. Any count that's called exact is right. †

@@ -57,6 +57,13 @@ pub fn target_examples_of(
   }
 }
 
+// Asking for fewer examples gives the first of those that asking for more would.
+pub proof fn fewer_examples_come_first(union: Estimator<Int>, name: Text, few: Size, more: Size) {
+  require union.targets.has(name), few <= more
+  claim union.missed_examples(name, few).is_prefix_of(union.missed_examples(name, more))
+  claim union.covered_examples(name, few).is_prefix_of(union.covered_examples(name, more))
+}
+
 pub data Counts { history: History, coverage: Coverage }
 
 // A target that fits is counted exactly, whatever the later sets say. Given true sizes, nothing is
