@@ -65,11 +65,11 @@ demo/main.stet uses all three kinds. Build it with `stet build demo/main.stet -o
 | 10,000 | ±4% to ±5% |
 | 100,000 | ±1.1% to ±1.7% |
 
-The range is cautious, and the real error is usually under a third of that. Its confidence holds for a stream of any length, provided that you don't choose the sets, or when to stop, by looking at the estimator's answers. It's the confidence of one answer, so if you ask after each of thousands of sets, expect some of the ranges to miss.
+The range is cautious, and the real error is usually under a third of that. Its confidence holds for a stream of any length, provided that you don't choose the sets, or when to stop, by looking at the estimator's answers. It's the confidence of one answer, so if you ask after each of thousands of sets, expect some of the ranges to miss. Two estimators with one seed draw alike, so choosing one's sets by the other's answers counts as looking.
 
 The rate never rises, so over a long stream, unlucky overflows leave a tiny sample much smaller than its capacity. With a capacity of 10 it may end up empty, and then there are no examples.
 
-Each `add` tests every held element once, or twice if the set is about as small as the sample or smaller, and draws up to `capacity` + 1 new ones. With a capacity of 10,000, 100,000 boxes or 200-bit patterns take about 2 seconds. A set that's sampled in full has to be drawn until each of its n elements has come up, which takes about n ln n draws. The time that `examples` takes goes by how many it gives.
+Each `add` tests every held element once, or twice if the set is about as small as the sample or smaller, and draws up to `capacity` + 1 new ones. With a capacity of 10,000, 100,000 boxes or 200-bit patterns take about 2 seconds if each is a small part of the union, and a minute or more if each is most of it. A set that's sampled in full has to be drawn until each of its n elements has come up, which takes about n ln n draws. The time that `examples` takes goes by how many it gives.
 
 ## Changing the capacity
 Call `union.set_capacity(100_000)` between sets, as often as you like. Later sets are held to the new capacity, and targets keep their own capacities and elements.
@@ -135,7 +135,7 @@ So a large target with no missed examples may still have a small gap. It's only 
 
 An answer is cut to what's certain. Covered and missed are each at least the number of held elements seen to be so. Covered is at most the sum of the sets' sizes, and at most the union's size until the rate drops, unless what was seen shows that a size is false. An answer is called exact only when those limits meet.
 
-As for the union, the confidence is that of one answer, and assumes that you don't choose the sets by looking at the answers. **If you add sets to cover a large target's missed examples, its estimate will be too hopeful,** since those are the very elements that it counts. The examples stay right, and so do all the answers about a target that fits. The remedy is to watch the set under two names, take examples from one, and read the coverage from the other. Each name draws its own elements, so the second stays fair as long as you never choose a set by its answers. That also holds in a separate run with the same seed, whatever else you watch and in whatever order. A name that you drop and watch again draws afresh.
+As for the union, the confidence is that of one answer, and assumes that you don't choose the sets by looking at the answers. **If you add sets to cover a large target's missed examples, its estimate will be too hopeful,** since those are the very elements that it counts. The examples stay right, and so do all the answers about a target that fits. The remedy is to watch the set under two names, take examples from one, and read the coverage from the other. Each name draws its own elements, so the second stays fair as long as you never choose a set by its answers. That also holds in a separate run with the same seed, whatever else you watch and in whatever order. A name that you drop and watch again draws afresh, but a new run can repeat that name's earlier draws.
 
 Watching draws the target's elements as `add` draws a set's, and tests each element of the union's sample once or twice. Each `add` then also tests every target's held elements that are still missed. A target with a capacity of 10,000 adds about 2 seconds to 100,000 boxes. Asking for one example takes the same short time at any capacity. Asking for more passes over the held elements as far as the last one that's given.
 
@@ -187,7 +187,7 @@ No set can be needed again, since an Estimator has nowhere to keep one.
 **Where the proofs stop.**
 - They're about calls that return.
 - The rules about whole streams, how far `add` drops the rate and why a set is refused are proved for all sets of Ints, in proved.stet and proofs/. Other elements run the same code. For them, just the claims about a single call in overlap.stet are proved: those on `add` for boxes, patterns and the demo's discs, and those on `watch` for boxes and patterns.
-- Your own program's release proves some of the package's claims again for your sets. Your sets needn't state any bounds for that. The scripts in test/ and slow/ try it with sets that shift, multiply, divide and loop, but can't try every set.
+- Your own program's release proves some of the package's claims again for your sets. Your sets needn't state any bounds for that. The scripts in test/ and slow/ try it with sets that shift, multiply, divide and loop, but can't try every set. If a release does stop at a line of this package, try bounding your set's fields with a `where`.
 
 ## What's only tested
 Everything about chance is only tested.
@@ -198,4 +198,4 @@ Everything about chance is only tested.
 - Boxes, patterns and all the calls that give examples choose evenly.
 - An honest set doesn't repeat itself for long enough to be refused. If it draws evenly, the proved number of tries puts that chance below e^-64 for each element that's drawn.
 
-So are the default confidence of 95%, that a box or a pattern is never seen to outgrow its size, and how an estimate is printed. That a lower capacity frees memory was only measured by hand.
+So are the default confidence of 95%, that a box or a pattern is never seen to outgrow its size, how an estimate is printed, and how long asking for an example takes. That a lower capacity frees memory was only measured by hand.
