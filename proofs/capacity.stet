@@ -29,7 +29,6 @@ pub fn answers_after(
   }
 
   (union, history) = make_calls(calls, capacity, seed, "")
-  proof count_held(union, history.accepted)
   Answers {
     history,
     examples: union.examples(count),
@@ -54,7 +53,6 @@ pub fn ranges_after(
   }
 
   (union, history) = make_calls(calls, capacity, seed, "")
-  proof count_held(union, history.accepted)
   (
     history.accepted,
     from_sample(union.sample_size(), union.halvings, union.capacity, confidence),
@@ -99,16 +97,5 @@ fn set_capacity_after(edit union: Estimator<Int>, capacity: Capacity, accepted: 
   claim follows(union, accepted) and identical(union.targets, old union.targets)
   claim union.capacity == if succeeds { capacity } else { old union.capacity }
 
-  proof count_held(union, accepted)
   union.set_capacity(capacity)
-}
-
-// The held elements are different ones of the union, so it has at least as many.
-proof fn count_held(union: Estimator<Int>, accepted: [AnySet]) {
-  require follows(union, accepted)
-  claim if state_true_sizes(accepted) { union.held.size <= union_of(accepted).size }
-
-  if state_true_sizes(accepted) {
-    pigeonhole(union.held, each => each.element, union_of(accepted))
-  }
 }

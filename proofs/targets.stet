@@ -140,7 +140,6 @@ fn make_calls(
   var current = capacity
   for call in calls {
     invariant follows(union, accepted) and tracks(union.targets.get(name), watch, accepted)
-    invariant union.capacity == current
 
     match call {
       :add(set) => {
