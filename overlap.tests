@@ -1,10 +1,4 @@
-import ./sampling/spans { Liar, Span, span }
-
-fn estimator_of(spans: [Span], capacity: Capacity, seed: Int) -> Estimator<Int> {
-  var union = Estimator<Int>.new(capacity, seed)
-  for each in spans { union.add(each) }
-  union
-}
+import ./tests/helpers { Liar, Span, estimator_of, exact, low_size_high, range_holds, small, span }
 
 fn Estimator.elements(self) -> List<Element> { @held.map(each => each.element) }
 
@@ -34,7 +28,7 @@ test "the sample agrees with a list of the whole union" (
     expect listed.has_all(held)
     if listed.size <= room + 1 {
       expect held == listed and union.halvings == 0
-      expect union.estimate() == estimates.exactly(Nat.from_u64(u64(listed.size)))
+      expect union.estimate() == exact(listed.size)
     } else {
       expect union.halvings > 0
     }
@@ -47,7 +41,7 @@ test "a refused set changes nothing, and the stream can go on" (seed: Int) {
   liar = Liar { sized: span(0, 1000), tested: span(5, 10), drawn: span(5, 10) }
   expect union.add(liar) fails :too_few_elements
   expect union.elements() == before and union.halvings == 0
-  expect union.estimate() == estimates.exactly(Nat.from_u64(10))
+  expect union.estimate() == exact(10)
 
   union.add(span(5, 10))
   expect union.sample_size() == 15
@@ -108,9 +102,7 @@ test "refused sets leave no trace, at any rate" (stream: List<Offer>, room: Few,
     }
 
     expect (union.halvings == 0) == (listed.size <= room + 1)
-    if union.halvings == 0 {
-      expect union.estimate() == estimates.exactly(Nat.from_u64(u64(listed.size)))
-    }
+    if union.halvings == 0 { expect union.estimate() == exact(listed.size) }
   }
 }
 
@@ -231,15 +223,11 @@ test "they still do if the capacity changes after each set" {
   expect_alike(our_elements, plain_elements)
 }
 
-fn small(n: Nat) -> Int { Int(n.to_u64() else panic("the test's sizes are small")) }
-
-test "an empty stream has the exact size 0" {
-  expect estimator_of([], 1, 0).estimate() == estimates.exactly(Nat.zero())
-}
+test "an empty stream has the exact size 0" { expect estimator_of([], 1, 0).estimate() == exact(0) }
 
 test "one set's size is exact even if it doesn't fit" (seed: Int) {
   union = estimator_of([span(0, 0), span(0, 123_456_789)], 5, seed)
-  expect union.estimate() == estimates.exactly(Nat.from_u64(123_456_789))
+  expect union.estimate() == exact(123_456_789)
 }
 
 // Holds `count` elements at the rate 1/1024, with certain limits too far apart to cut its range.
@@ -260,14 +248,10 @@ fn thinned(count: Size, capacity: Capacity) -> Estimator<Int> {
   }
 }
 
-fn numbers(estimate: Estimate) -> (Int, Int, Int) {
-  (small(estimate.low), small(estimate.size), small(estimate.high))
-}
-
 test "a range depends on the sample, the capacity and the confidence, which is 95% by default" {
-  expect numbers(thinned(3000, 4096).estimate()) == (2_876_743, 3_072_000, 3_278_114)
-  expect numbers(thinned(3000, 4096).estimate(0.999)) == (2_825_074, 3_072_000, 3_336_521)
-  expect numbers(thinned(3000, 1 << 20).estimate()) == (2_870_044, 3_072_000, 3_285_591)
+  expect low_size_high(thinned(3000, 4096).estimate()) == (2_876_743, 3_072_000, 3_278_114)
+  expect low_size_high(thinned(3000, 4096).estimate(0.999)) == (2_825_074, 3_072_000, 3_336_521)
+  expect low_size_high(thinned(3000, 1 << 20).estimate()) == (2_870_044, 3_072_000, 3_285_591)
 }
 
 test "estimates are centered on the truth, and their ranges hold it without being loose" {
@@ -278,7 +262,7 @@ test "estimates are centered on the truth, and their ranges hold it without bein
   var misses = 0, total = 0
   for seed in 0..200 {
     estimate = estimator_of(spans, 200, seed).estimate()
-    if not small(estimate.low) <= truth <= small(estimate.high) { misses += 1 }
+    if not range_holds(estimate, truth) { misses += 1 }
     expect not estimate.is_exact and small(estimate.high) - small(estimate.low) < truth
     total += small(estimate.size)
   }
@@ -292,8 +276,7 @@ test "a range holds even where a long stream keeps the sample about to overflow"
   spans = List.filled_by(100, i => span(i % 4 * 64, 64))
   var misses = 0
   for seed in 0..200 {
-    estimate = estimator_of(spans, 16, seed).estimate()
-    if not small(estimate.low) <= 256 <= small(estimate.high) { misses += 1 }
+    if not range_holds(estimator_of(spans, 16, seed).estimate(), 256) { misses += 1 }
   }
 
   expect misses <= 10

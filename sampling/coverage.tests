@@ -1,8 +1,4 @@
-fn small(n: Nat) -> Int { Int(n.to_u64() else panic("the test's sizes are small")) }
-
-fn numbers(estimate: Estimate) -> (Int, Int, Int) {
-  (small(estimate.low), small(estimate.size), small(estimate.high))
-}
+import ../tests/helpers { low_size_high, small }
 
 // The union is so large that it limits nothing.
 fn unlimited(size: Nat, covered: Size, missed: Size, confidence: Confidence = 0.95) -> Coverage {
@@ -12,12 +8,12 @@ fn unlimited(size: Nat, covered: Size, missed: Size, confidence: Confidence = 0.
 test "a range matches one that was worked out by hand" {
   // With nothing missed, the low end's share p has p^1000 = 0.025.
   coverage = unlimited(nat(1_000_000), 1000, 0)
-  expect numbers(coverage.covered) == (996_317, 1_000_000, 1_000_000)
-  expect numbers(coverage.missed) == (0, 0, 3683)
+  expect low_size_high(coverage.covered) == (996_317, 1_000_000, 1_000_000)
+  expect low_size_high(coverage.missed) == (0, 0, 3683)
   expect coverage.share == Share { value: 1.0, low: 0.996_317, high: 1.0 }
 
   // With half missed, each end's has (4p(1 - p))^500 = 0.025.
-  expect numbers(unlimited(nat(1_000_000), 500, 500).covered) == (457_132, 500_000, 542_868)
+  expect low_size_high(unlimited(nat(1_000_000), 500, 500).covered) == (457_132, 500_000, 542_868)
 }
 
 test "an estimate is rounded to the nearest element" {
@@ -40,8 +36,8 @@ test "a target that's held in full is exact, whatever the sets' sizes say" (
 }
 
 test "what was seen and the union's size cut the range" {
-  expect numbers(unlimited(nat(12), 4, 6).covered) == (4, 5, 6)
-  expect numbers(coverage_from_sample(nat(1000), 4, 6, nat(300), 0.95).covered).2 == 300
+  expect low_size_high(unlimited(nat(12), 4, 6).covered) == (4, 5, 6)
+  expect low_size_high(coverage_from_sample(nat(1000), 4, 6, nat(300), 0.95).covered).2 == 300
   expect coverage_from_sample(nat(1000), 4, 6, nat(4), 0.95).covered == estimates.exactly(nat(4))
 }
 
@@ -53,7 +49,7 @@ test "a limit that what was seen shows to be false is ignored" {
 test "at a capacity of 10,000 the range is within 3%, or 0.1% if nothing is missed" {
   size = each(10_001, 10_500, 19_999, 1_000_000, 1 << 50)
   for missed in 0..=10_000 by 25 {
-    (low, _, high) = numbers(unlimited(nat(size), 10_000 - missed, missed).missed)
+    (low, _, high) = low_size_high(unlimited(nat(size), 10_000 - missed, missed).missed)
     expect 100 * (high - low) <= 3 * size
     if missed == 0 { expect 0 < 1000 * high <= size }
   }
@@ -67,7 +63,7 @@ test "for every true number covered, each end is wrong as rarely as was promised
   (size, held) = each((2, 1), (50, 1), (50, 7), (50, 49), (2000, 30), (2000, 200))
   confidence = each(0.01, 0.5, 0.95, 0.9999)
   ranges = List.filled_by(held + 1, seen => {
-    numbers(unlimited(nat(size), seen, held - seen, confidence).covered)
+    low_size_high(unlimited(nat(size), seen, held - seen, confidence).covered)
   })
 
   for truth in 0..=size {

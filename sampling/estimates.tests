@@ -1,3 +1,5 @@
+import ../tests/helpers { range_holds_big }
+
 fn nat(n: u64) -> Nat { Nat.from_u64(n) }
 
 fn rough(low: u64, size: u64, high: u64) -> Estimate {
@@ -77,7 +79,7 @@ fn chance_of_missing(mean: F64, capacity: Size, confidence: Confidence) -> F64 {
 fn chance_of_missing_with(count: Size, mean: F64, capacity: Size, confidence: Confidence) -> F64 {
   truth = nat(u64(mean.ldexp(30).to_int() else panic("the mean is small")))
   estimate = from_sample(count, 30, capacity, confidence)
-  if truth.compare(estimate.low) >= 0 and truth.compare(estimate.high) <= 0 { return 0.0 }
+  if range_holds_big(estimate, truth) { return 0.0 }
   (F64(count) * mean.ln() - mean - F64(count + 1).ln_gamma()).exp()
 }
 

@@ -1,5 +1,5 @@
 import random
-import ./spans { Liar, span }
+import ../tests/helpers { Liar, span }
 
 fn drawn_from(set: any ImplicitSet of Int, count: Size, seed: Int = 1) -> List<Int> {
   var rng = random.new(seed)

@@ -1,23 +1,7 @@
 // Changing the union's capacity, through the names that a user sees.
 
-import big { Nat }
-import overlap { Bits, Capacity, CapacityTooHigh, Estimate, Estimator, GridBox, Pattern, Point }
-import ../sampling/spans { Span, span }
-
-// Both ends are included.
-fn numbers(first: Int, last: Int) -> Span { span(first, last - first + 1) }
-
-fn small(n: Nat) -> Int { Int(n.to_u64() else panic("the test's sizes are small")) }
-
-fn is_within(estimate: Estimate, low: Int, high: Int) -> Bool {
-  low <= small(estimate.low) <= small(estimate.size) <= small(estimate.high) <= high
-}
-
-fn estimator_of(sets: [Span], capacity: Capacity, seed: Int) -> Estimator<Int> {
-  var union = Estimator<Int>.new(capacity, seed)
-  for set in sets { union.add(set) }
-  union
-}
+import overlap { Bits, Capacity, CapacityTooHigh, Estimator, GridBox, Pattern, Point }
+import ./helpers { Span, estimator_of, is_within, numbers, range_holds, small, span }
 
 fn held(union: Estimator<Int>) -> List<Int> { union.examples(union.sample_size()) }
 
@@ -61,10 +45,6 @@ test "too little room drops the rate, but what was counted stays certain" (seed:
 
 const huge: List<Span> = [numbers(1, 1_000_000_000), numbers(500_000_001, 1_500_000_000)]
 
-fn holds_huge_union(estimate: Estimate) -> Bool {
-  small(estimate.low) <= 1_500_000_000 <= small(estimate.high)
-}
-
 test "a thinned sample still gives a fair estimate" {
   set_time_limit(120s)
   var hits = 0, total = 0
@@ -74,7 +54,7 @@ test "a thinned sample still gives a fair estimate" {
     union.set_capacity(1000)
     expect union.halvings == 21 and 550 <= union.sample_size() <= 900
     expect before.has_all(Set.of(held(union)))
-    if holds_huge_union(union.estimate()) { hits += 1 }
+    if range_holds(union.estimate(), 1_500_000_000) { hits += 1 }
     total += small(union.estimate().size)
   }
 
@@ -93,7 +73,7 @@ test "more room gives a better answer about later sets" {
 
     for set in huge { union.add(set) }
     expect union.halvings == 18 and 5200 <= union.sample_size() <= 6300
-    if holds_huge_union(union.estimate()) { hits += 1 }
+    if range_holds(union.estimate(), 1_500_000_000) { hits += 1 }
   }
 
   expect hits >= 180

@@ -1,27 +1,19 @@
 // How much of a target is covered, through the names that a user sees.
 
 import big { Nat }
-import overlap { Bits, Estimate, Estimator, GridBox, Pattern, Point, Share, UnknownTarget }
-import ../sampling/spans { Liar, Span, span }
-
-// Both ends are included.
-fn numbers(first: Int, last: Int) -> Span { span(first, last - first + 1) }
-
-fn exactly(size: u64) -> Estimate {
-  n = Nat.from_u64(size)
-  Estimate { size: n, low: n, high: n, is_exact: true }
-}
+import overlap { Bits, Estimator, GridBox, Pattern, Point, Share, UnknownTarget }
+import ./helpers { Liar, exact, numbers, share_holds, span }
 
 test "a small target in a huge union is counted exactly" (seed: Int) {
   var union = Estimator<Point>.new(10, seed)
   union.watch("a", GridBox([(1, 10), (1, 10)]), capacity: 100)
-  expect union.coverage("a").covered == exactly(0) and union.coverage("a").missed == exactly(100)
+  expect union.coverage("a").covered == exact(0) and union.coverage("a").missed == exact(100)
 
   union.add(GridBox([(1, 1_000_000), (1, 6)]))
-  expect union.coverage("a").covered == exactly(60)
+  expect union.coverage("a").covered == exact(60)
 
   union.add(GridBox([(1, 9), (5, 1_000_000)]))
-  expect union.coverage("a").covered == exactly(96) and union.coverage("a").missed == exactly(4)
+  expect union.coverage("a").covered == exact(96) and union.coverage("a").missed == exact(4)
   expect union.coverage("a").share == Share { value: 0.96, low: 0.96, high: 0.96 }
   expect union.missed_examples("a", 10).sorted() == [[10, 7], [10, 8], [10, 9], [10, 10]]
 }
@@ -31,15 +23,15 @@ test "two targets can overlap" (seed: Int) {
   union.watch("all", Pattern.parse("????"), 16)
   union.watch("low", Pattern.parse("0???"), 16)
   for text in ["1???", "?1??", "??1?", "000"] { union.add(Pattern.parse(text)) }
-  expect union.coverage("all").covered == exactly(14)
-  expect union.coverage("low").covered == exactly(6)
+  expect union.coverage("all").covered == exact(14)
+  expect union.coverage("low").covered == exact(6)
   for name in ["all", "low"] {
     expect union.missed_examples(name, 16).map(bits => "{bits}").sorted() == ["0000", "0001"]
   }
 
   union.add(Pattern.parse("000?"))
   for name in ["all", "low"] {
-    expect union.coverage(name).missed == exactly(0) and union.missed_examples(name, 16).is_empty()
+    expect union.coverage(name).missed == exact(0) and union.missed_examples(name, 16).is_empty()
   }
 }
 
@@ -56,7 +48,7 @@ test "a huge target's range holds its share, and is narrow" {
     union.add(starting("1", 200))
     union.add(starting("?1", 200))
     share = union.coverage("a").share
-    if share.low <= 0.75 <= share.high { hits += 1 }
+    if share_holds(share, 0.75) { hits += 1 }
     expect share.high - share.low <= 0.03
     expect union.missed_examples("a", 10_000).all(bits => not bits.is_set(0) and not bits.is_set(1))
 
@@ -80,7 +72,7 @@ test "a target can be larger than any float" {
 test "covered is at most the union's size, and later the sum of the sets" {
   var union = Estimator<Int>.new(100, each(0..3))
   union.watch("a", numbers(1, 1_000_000_000_000), 1000)
-  expect union.coverage("a").covered == exactly(0)
+  expect union.coverage("a").covered == exact(0)
 
   for set in [numbers(1, 5), numbers(1, 5), numbers(4, 8)] { union.add(set) }
   coverage = union.coverage("a")
@@ -95,7 +87,7 @@ test "a target can be watched late, until the rate drops" (seed: Int) {
   var union = Estimator<Int>.new(10, seed)
   union.add(numbers(1, 6))
   union.watch("a", numbers(5, 12), 8)
-  expect union.coverage("a").covered == exactly(2)
+  expect union.coverage("a").covered == exact(2)
 
   union.add(numbers(7, 10))
   union.watch("b", numbers(10, 11), 2)
@@ -103,8 +95,8 @@ test "a target can be watched late, until the rate drops" (seed: Int) {
 
   union.add(numbers(11, 11))
   expect union.watch("c", numbers(1, 2), 2) fails :too_late
-  expect union.coverage("a").covered == exactly(7) and union.missed_examples("a", 8) == [12]
-  expect union.coverage("b").missed == exactly(0)
+  expect union.coverage("a").covered == exact(7) and union.missed_examples("a", 8) == [12]
+  expect union.coverage("b").missed == exact(0)
 }
 
 test "failures change nothing, and a dropped name is free again" (seed: Int) {
@@ -112,13 +104,13 @@ test "failures change nothing, and a dropped name is free again" (seed: Int) {
   union.watch("a", numbers(1, 10), 10)
   stray = Liar { sized: numbers(1, 10), tested: numbers(1, 10), drawn: numbers(11, 11) }
   expect union.add(stray) fails :drew_outsider
-  expect union.coverage("a").missed == exactly(10)
+  expect union.coverage("a").missed == exact(10)
   expect union.watch("b", stray, 10) fails :bad_set(:drew_outsider)
   expect union.coverage("b") fails UnknownTarget { name: "b" }
   expect union.watch("a", stray, 10) fails :name_in_use
 
   union.watch("b", span(1, 0), 10)
-  expect union.coverage("b").covered == exactly(0) and union.coverage("b").missed == exactly(0)
+  expect union.coverage("b").covered == exact(0) and union.coverage("b").missed == exact(0)
   expect union.coverage("b").share == Share { value: 1.0, low: 1.0, high: 1.0 }
 
   union.drop_target("a")
@@ -127,7 +119,7 @@ test "failures change nothing, and a dropped name is free again" (seed: Int) {
   expect union.covered_examples("a", 1) fails UnknownTarget { name: "a" }
   expect union.drop_target("a") fails UnknownTarget { name: "a" }
   union.watch("a", numbers(1, 3), 10)
-  expect union.coverage("a").missed == exactly(3)
+  expect union.coverage("a").missed == exact(3)
 }
 
 test "what was seen wins over a false size" (seed: Int) {
@@ -135,8 +127,8 @@ test "what was seen wins over a false size" (seed: Int) {
   union.watch("a", numbers(1, 10), 10)
   union.watch("larger", numbers(1, 10), 5)
   union.add(Liar { sized: span(1, 0), tested: numbers(1, 10), drawn: numbers(1, 10) })
-  expect union.estimate() == exactly(0)
-  expect union.coverage("a").covered == exactly(10)
+  expect union.estimate() == exact(0)
+  expect union.coverage("a").covered == exact(10)
   expect "{union.coverage("larger").covered}" == "about 10 (5 to 10)"
 }
 
@@ -161,7 +153,7 @@ test "a second name keeps a fair count while the first one's missed examples get
     expect union.coverage("examples").share.low > 0.99
 
     share = union.coverage("score").share
-    if share.low <= F64(820_000 + missed.size) / 1e6 <= share.high { hits += 1 }
+    if share_holds(share, F64(820_000 + missed.size) / 1e6) { hits += 1 }
   }
 
   expect hits >= 95

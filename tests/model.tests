@@ -1,9 +1,8 @@
 // Runs any mix of calls on an estimator with targets, and compares it with two others: one that has
 // no targets, and a model that lists every element.
 
-import big { Nat }
 import overlap { BadSet, Estimator, ImplicitSet, UnknownTarget }
-import ../sampling/spans { Liar, Span, span }
+import ./helpers { Liar, is_within, range_holds, small, span }
 
 type Few = Int where 0 <= it <= 24
 type Name = red | green | blue
@@ -31,8 +30,6 @@ type Model {
 }
 
 fn listed(start: Int, count: Size) -> List<Int> { List.filled_by(count, at => start + at) }
-
-fn small(n: Nat) -> Int { Int(n.to_u64() else panic("the test's sizes are small")) }
 
 fn take_step(edit union: Estimator<Int>, edit model: Model, step: Step) {
   // These two depend on the draws, so the model has to be told them.
@@ -86,11 +83,8 @@ fn expect_same_union(union: Estimator<Int>, model: Model) {
 
   // A range that's as good as certain can only miss if one of the limits that cut it is false.
   estimate = union.estimate(1.0.nextafter(0.0))
-  expect held.size
-    <= small(estimate.low)
-    <= model.union.size
-    <= small(estimate.high)
-    <= model.sum_of_sizes
+  expect range_holds(estimate, model.union.size)
+  expect is_within(estimate, held.size, model.sum_of_sizes)
   expect model.union.size > model.capacity or (estimate.is_exact and held == model.union)
 }
 
@@ -116,11 +110,7 @@ fn expect_agreement(union: Estimator<Int>, model: Model, name: Name) {
 
   var most = min(size - seen_missed.size, model.sum_of_sizes)
   if not model.has_overflowed { most = min(most, model.union.size) }
-  expect seen_covered.size
-    <= small(covered.low)
-    <= small(covered.size)
-    <= small(covered.high)
-    <= most
+  expect is_within(covered, seen_covered.size, most)
   expect covered.is_exact == (seen_covered.size == most) and missed.is_exact == covered.is_exact
   expect covered.is_exact or size > target.capacity
   if covered.is_exact { expect small(covered.size) == truly_covered.size }
@@ -197,7 +187,7 @@ test "a target's estimates are centered on the truth, and its ranges hold it" {
     union.watch("a", span(0, 1000), 100)
     union.add(span(800, 1 << 40))
     covered = union.coverage("a").covered
-    if not small(covered.low) <= 300 <= small(covered.high) { misses += 1 }
+    if not range_holds(covered, 300) { misses += 1 }
     total += small(covered.size)
   }
 

@@ -1,19 +1,8 @@
 // Ranges have to hold when a program uses one seed throughout.
 
-import big { Nat }
-import overlap { Estimate, Estimator }
+import overlap { Estimator, ImplicitSet }
 import random { Rng }
-import ../sampling/spans { Span, span }
-import ../sampling/sets { ImplicitSet }
-
-// Both ends are included.
-fn numbers(first: Int, last: Int) -> Span { span(first, last - first + 1) }
-
-fn small(n: Nat) -> Int { Int(n.to_u64() else panic("the test's sizes are small")) }
-
-fn holds(estimate: Estimate, truth: Int) -> Bool {
-  small(estimate.low) <= truth <= small(estimate.high)
-}
+import ./helpers { numbers, range_holds, span }
 
 const billion = 1_000_000_000
 
@@ -31,7 +20,7 @@ test "the union's range holds when points are drawn with the estimator's seed" {
     union.add(numbers(1, billion))
     union.add(numbers(billion + 1, 2 * billion))
     for _ in 0..2000 { union.add(span(rng.between(1, billion), 1)) }
-    if holds(union.estimate(), 2 * billion) { hits += 1 }
+    if range_holds(union.estimate(), 2 * billion) { hits += 1 }
   }
 
   expect hits >= 180
@@ -47,7 +36,7 @@ test "a target's range holds when points are drawn with the estimator's seed" {
     union.add(numbers(billion + 1, 2 * billion))
     points = List.filled_by(1000, _ => rng.between(1, billion))
     for point in points { union.add(span(point, 1)) }
-    if holds(union.coverage("a").covered, Set.of(points).size) { hits += 1 }
+    if range_holds(union.coverage("a").covered, Set.of(points).size) { hits += 1 }
   }
 
   expect hits >= 180
@@ -100,7 +89,7 @@ test "a second name keeps a fair count in a rerun that watches other names" {
     points = watching(["examples", "count"], seed).missed_examples("examples", 1000)
     var union = watching(names, seed)
     for point in points { union.add(span(point, 1)) }
-    if holds(union.coverage("count").covered, 500_000 + points.size) { hits += 1 }
+    if range_holds(union.coverage("count").covered, 500_000 + points.size) { hits += 1 }
   }
 
   expect hits >= 180

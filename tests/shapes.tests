@@ -1,11 +1,8 @@
 // Unions of the built-in shapes, through the names that a user sees.
 
 import big { Nat }
-import overlap { Bits, Estimate, Estimator, GridBox, Pattern, Point }
-
-fn holds(estimate: Estimate, truth: Nat) -> Bool {
-  estimate.low.compare(truth) <= 0 and truth.compare(estimate.high) <= 0
-}
+import overlap { Bits, Estimator, GridBox, Pattern, Point }
+import ./helpers { range_holds_big }
 
 type Small = Int where 0 <= it <= 7
 data Rectangle { x: Small, y: Small, width: Small, height: Small }
@@ -32,7 +29,7 @@ test "slabs of a 20-dimensional cube cover all but one corner" {
   }
 
   truth = Nat.from_u64(8000).pow(20).checked_sub(Nat.from_u64(7000).pow(20)) else panic("it's less")
-  expect holds(union.estimate(), truth)
+  expect range_holds_big(union.estimate(), truth)
   expect union.examples(1000).all(point => point.any(coordinate => coordinate <= 1000))
 }
 
@@ -62,7 +59,7 @@ test "a union can be larger than any float" {
     union.add(Pattern.parse("??".repeat(pair) + "11" + "??".repeat(999 - pair)))
   }
 
-  expect holds(union.estimate(), Nat.from_u64(1024 - 243).shl(1990))
+  expect range_holds_big(union.estimate(), Nat.from_u64(1024 - 243).shl(1990))
   expect union.sample_size() > 400
 }
 

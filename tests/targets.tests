@@ -3,10 +3,7 @@
 import big { Nat }
 import overlap { CantWatch, Estimator, ImplicitSet, UnknownTarget }
 import random { Rng }
-import ../sampling/spans { Liar, Span, span }
-
-// Both ends are included.
-fn numbers(first: Int, last: Int) -> Span { span(first, last - first + 1) }
+import ./helpers { Liar, numbers, span }
 
 test "a target's elements move from missed to covered, however large the union" (seed: Int) {
   var union = Estimator<Int>.new(10, seed)
