@@ -160,12 +160,25 @@ fn PlainSample.fit(edit self, capacity: Int, edit rng: Rng) {
   }
 }
 
-// Two counts of equally likely events differ by about the square root of their sum.
-fn expect_alike<K: Key>(ours: Map<K, Int>, plain: Map<K, Int>) {
+// Counts how often each rate with each size of sample came up, and how often each element was held.
+type Tally { shapes: Map<(Int, Int), Int> = Map(), elements: Map<Int, Int> = Map() }
+
+fn Tally.record(edit self, halvings: Int, held: [Int]) {
+  @shapes.increment((halvings, held.size))
+  for element in held { @elements.increment(element) }
+}
+
+fn expect_alike(ours: Tally, plain: Tally) {
+  expect_alike_counts(ours.shapes, plain.shapes)
+  expect_alike_counts(ours.elements, plain.elements)
+}
+
+fn expect_alike_counts<K: Key>(ours: Map<K, Int>, plain: Map<K, Int>) {
   for key, count in ours { expect is_alike(count, plain.get(key) else 0) }
   for key, count in plain { expect is_alike(count, ours.get(key) else 0) }
 }
 
+// Two counts of equally likely events differ by about the square root of their sum.
 fn is_alike(a: Int, b: Int) -> Bool { F64(a).is_near(F64(b), 4.5 * F64(a + b).sqrt()) }
 
 // The numbers 0 to 39, of which some are covered once and others five times.
@@ -180,30 +193,23 @@ const uneven: List<Span> = [
 
 test "rates, sample sizes and held elements come up as often as with real coins" {
   capacity = each(1, 6, 30)
-  var rng = random.new(-1)
-  var our_shapes = Map<(Int, Int), Int>(), plain_shapes = Map<(Int, Int), Int>()
-  var our_elements = Map<Int, Int>(), plain_elements = Map<Int, Int>()
+  var rng = random.new(-1), our_tally = Tally {}, plain_tally = Tally {}
   for seed in 0..4000 {
     union = estimator_of(uneven, capacity, seed)
-    our_shapes.increment((union.halvings, union.sample_size()))
-    for element in union.elements() { our_elements.increment(element) }
+    our_tally.record(union.halvings, union.elements())
 
     var plain = PlainSample {}
     for each in uneven { plain.add(each, capacity, edit rng) }
-    plain_shapes.increment((plain.halvings, plain.held.size))
-    for element in plain.held { plain_elements.increment(element) }
+    plain_tally.record(plain.halvings, plain.held)
   }
 
-  expect_alike(our_shapes, plain_shapes)
-  expect_alike(our_elements, plain_elements)
+  expect_alike(our_tally, plain_tally)
 }
 
 test "they still do if the capacity changes after each set" {
   // The first of these ends by thinning a sample that had the whole union.
   capacities = each([40, 40, 40, 40, 40, 6], [2, 24, 5, 20, 3, 9], [20, 12, 8, 24, 24, 2])
-  var rng = random.new(-1)
-  var our_shapes = Map<(Int, Int), Int>(), plain_shapes = Map<(Int, Int), Int>()
-  var our_elements = Map<Int, Int>(), plain_elements = Map<Int, Int>()
+  var rng = random.new(-1), our_tally = Tally {}, plain_tally = Tally {}
   for seed in 0..4000 {
     var union = Estimator<Int>.new(10, seed), plain = PlainSample {}
     for at, set in uneven {
@@ -213,14 +219,11 @@ test "they still do if the capacity changes after each set" {
       plain.fit(capacities[at], edit rng)
     }
 
-    our_shapes.increment((union.halvings, union.sample_size()))
-    for element in union.elements() { our_elements.increment(element) }
-    plain_shapes.increment((plain.halvings, plain.held.size))
-    for element in plain.held { plain_elements.increment(element) }
+    our_tally.record(union.halvings, union.elements())
+    plain_tally.record(plain.halvings, plain.held)
   }
 
-  expect_alike(our_shapes, plain_shapes)
-  expect_alike(our_elements, plain_elements)
+  expect_alike(our_tally, plain_tally)
 }
 
 test "an empty stream has the exact size 0" { expect estimator_of([], 1, 0).estimate() == exact(0) }
