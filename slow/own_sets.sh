@@ -4,13 +4,9 @@
 # call sets that shift, multiply, divide, raise to a power and loop, and proves the program.
 # It takes minutes, so run it by hand, from the package's top, after a change to `add` or `watch`.
 set -eu
-package=$PWD
-program=$(mktemp -d)
-trap 'rm -rf "$program"' EXIT
-cd "$program"
+. test/new_importer.sh
 
-stet new . tool empty
-cat > src/main.stet <<'END'
+new_importer <<'END'
 import big { Nat }
 import me/overlap { Estimator, ImplicitSet }
 import random { Rng }
@@ -93,5 +89,4 @@ fn main() {
 }
 END
 
-stet add "$package" me/overlap
 stet prove --thorough

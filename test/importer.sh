@@ -2,13 +2,9 @@
 # An importer proves the generic code again for its own types, so a claim can pass here and still
 # fail there. This adds the package to a new program, which has a set of its own, and proves that.
 set -eu
-package=$PWD
-program=$(mktemp -d)
-trap 'rm -rf "$program"' EXIT
-cd "$program"
+. test/new_importer.sh
 
-stet new . tool empty
-cat > src/main.stet <<'END'
+new_importer <<'END'
 import big { Nat }
 import me/overlap { Bits, Estimator, ImplicitSet, Pattern }
 import random { Rng }
@@ -39,5 +35,4 @@ fn main() {
 }
 END
 
-stet add "$package" me/overlap
 stet prove --thorough

@@ -1,13 +1,9 @@
 #!/bin/sh
 # Releases a program whose own set states no bounds, and which makes no claims, and then runs it.
 set -eu
-package=$PWD
-program=$(mktemp -d)
-trap 'rm -rf "$program"' EXIT
-cd "$program"
+. test/new_importer.sh
 
-stet new . tool empty
-cat > src/main.stet <<'END'
+new_importer <<'END'
 import big { Nat }
 import me/overlap { Estimator, ImplicitSet }
 import random { Rng }
@@ -27,6 +23,5 @@ fn main() {
 }
 END
 
-stet add "$package" me/overlap
 stet release
 test "$(out/main)" = "exactly 256"
