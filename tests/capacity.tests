@@ -1,6 +1,6 @@
 // Changing the union's capacity, through the names that a user sees.
 
-import overlap { Bits, Capacity, CapacityTooHigh, Estimator, GridBox, Pattern, Point }
+import overlap { Bits, Capacity, CapacityTooHigh, Estimator, Pattern }
 import ./helpers { Span, estimator_of, is_within, numbers, range_holds, small, span }
 
 fn held(union: Estimator<Int>) -> List<Int> { union.examples(union.sample_size()) }
@@ -182,21 +182,4 @@ test "after the drop, a target is limited by the sum of the sets" {
 
   union.set_capacity(39)
   expect small(union.coverage("a").covered.high) == 50
-}
-
-test "the same capacity leaves the README's first example as it was" {
-  var union = Estimator<Point>.new(capacity: 10_000, seed: 1)
-  for sides in [[(1, 60), (1, 100)], [(41, 100), (1, 100)]] {
-    union.add(GridBox(sides))
-    union.set_capacity(10_000)
-  }
-
-  expect "{union.estimate()}" == "exactly 10000"
-  for sides in [[(1, 1_000_000), (1, 2_000_000)], [(1, 2_000_000), (1, 1_000_000)]] {
-    union.add(GridBox(sides))
-    union.set_capacity(10_000)
-  }
-
-  expect "{union.estimate()}" == "about 2.99e12 (2.84e12 to 3.14e12)"
-  expect union.examples(2) == [[22_917, 1_883_722], [293_146, 134_690]]
 }

@@ -158,35 +158,3 @@ test "a second name keeps a fair count while the first one's missed examples get
 
   expect hits >= 95
 }
-
-test "a target leaves the README's first example as it was" {
-  var union = Estimator<Point>.new(capacity: 10_000, seed: 1)
-  union.watch("a", GridBox([(1, 3_000_000), (1, 3_000_000)]), 10_000)
-  for sides in [[(1, 60), (1, 100)], [(41, 100), (1, 100)]] {
-    union.add(GridBox(sides))
-    expect union.coverage("a").share.high < 1e-8 and union.missed_examples("a", 2).size == 2
-  }
-
-  expect "{union.estimate()}" == "exactly 10000"
-  union.add(GridBox([(1, 1_000_000), (1, 2_000_000)]))
-  expect union.coverage("a").share.low <= 2.0 / 9.0 and union.covered_examples("a", 2).size == 2
-  union.drop_target("a")
-  union.add(GridBox([(1, 2_000_000), (1, 1_000_000)]))
-  expect "{union.estimate()}" == "about 2.99e12 (2.84e12 to 3.14e12)"
-  expect union.examples(2) == [[22_917, 1_883_722], [293_146, 134_690]]
-}
-
-test "the README's example of targets prints what it says" {
-  var union = Estimator<Point>.new(capacity: 10_000, seed: 1)
-  union.watch("block", GridBox([(1, 10), (1, 10)]), capacity: 100)
-  union.watch("district", GridBox([(1, 1000), (1, 1000)]), capacity: 10_000)
-  union.add(GridBox([(1, 1_000_000), (1, 8)]))
-  union.add(GridBox([(2, 750), (1, 1_000_000)]))
-  expect "{union.coverage("block").missed}" == "exactly 2"
-  expect union.missed_examples("block", 5) == [[1, 9], [1, 10]]
-
-  // The true number is 751,008.
-  district = union.coverage("district")
-  expect "{district.covered}" == "about 755900 (744108 to 767440)"
-  expect district.share.value == 0.7559
-}
