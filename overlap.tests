@@ -1,3 +1,6 @@
+// The union's sample, estimate and examples. Only these tests can see inside an Estimator, so the
+// comparisons with real coins are here too.
+
 import ./tests/helpers { Liar, Span, estimator_of, exact, low_size_high, range_holds, small, span }
 
 fn Estimator.elements(self) -> List<Element> { @held.map(each => each.element) }

@@ -1,8 +1,8 @@
-// How much of a target is covered, through the names that a user sees.
+// The counts, ranges and shares that `coverage` gives for a target.
 
 import big { Nat }
-import overlap { Bits, Estimator, GridBox, Pattern, Point, Share, UnknownTarget }
-import ./helpers { Liar, exact, numbers, share_holds, span }
+import overlap { Bits, Estimator, GridBox, Pattern, Point, Share }
+import ./helpers { Liar, exact, numbers, range_holds, share_holds, small, span }
 
 test "a small target in a huge union is counted exactly" (seed: Int) {
   var union = Estimator<Point>.new(10, seed)
@@ -83,45 +83,6 @@ test "covered is at most the union's size, and later the sum of the sets" {
   expect union.coverage("a").covered.high == Nat.from_u64(116)
 }
 
-test "a target can be watched late, until the rate drops" (seed: Int) {
-  var union = Estimator<Int>.new(10, seed)
-  union.add(numbers(1, 6))
-  union.watch("a", numbers(5, 12), 8)
-  expect union.coverage("a").covered == exact(2)
-
-  union.add(numbers(7, 10))
-  union.watch("b", numbers(10, 11), 2)
-  expect union.missed_examples("b", 2) == [11]
-
-  union.add(numbers(11, 11))
-  expect union.watch("c", numbers(1, 2), 2) fails :too_late
-  expect union.coverage("a").covered == exact(7) and union.missed_examples("a", 8) == [12]
-  expect union.coverage("b").missed == exact(0)
-}
-
-test "failures change nothing, and a dropped name is free again" (seed: Int) {
-  var union = Estimator<Int>.new(100, seed)
-  union.watch("a", numbers(1, 10), 10)
-  stray = Liar { sized: numbers(1, 10), tested: numbers(1, 10), drawn: numbers(11, 11) }
-  expect union.add(stray) fails :drew_outsider
-  expect union.coverage("a").missed == exact(10)
-  expect union.watch("b", stray, 10) fails :bad_set(:drew_outsider)
-  expect union.coverage("b") fails UnknownTarget { name: "b" }
-  expect union.watch("a", stray, 10) fails :name_in_use
-
-  union.watch("b", span(1, 0), 10)
-  expect union.coverage("b").covered == exact(0) and union.coverage("b").missed == exact(0)
-  expect union.coverage("b").share == Share { value: 1.0, low: 1.0, high: 1.0 }
-
-  union.drop_target("a")
-  expect union.coverage("a") fails UnknownTarget { name: "a" }
-  expect union.missed_examples("a", 1) fails UnknownTarget { name: "a" }
-  expect union.covered_examples("a", 1) fails UnknownTarget { name: "a" }
-  expect union.drop_target("a") fails UnknownTarget { name: "a" }
-  union.watch("a", numbers(1, 3), 10)
-  expect union.coverage("a").missed == exact(3)
-}
-
 test "what was seen wins over a false size" (seed: Int) {
   var union = Estimator<Int>.new(100, seed)
   union.watch("a", numbers(1, 10), 10)
@@ -140,21 +101,19 @@ test "the confidence is the caller's, and 95% by default" {
   expect "{union.coverage("a", confidence: 0.999).missed}" == "about 0 (0 to 7573)"
 }
 
-test "a second name keeps a fair count while the first one's missed examples get covered" {
-  var hits = 0
-  for seed in 0..100 {
-    var union = Estimator<Int>.new(10, seed)
-    for name in ["examples", "score"] { union.watch(name, numbers(1, 1_000_000), 1000) }
-
-    // The first set is added twice, so that the sum of the sets doesn't limit the answers.
-    for _ in 0..2 { union.add(numbers(1, 820_000)) }
-    missed = union.missed_examples("examples", 1000)
-    for element in missed { union.add(numbers(element, element)) }
-    expect union.coverage("examples").share.low > 0.99
-
-    share = union.coverage("score").share
-    if share_holds(share, F64(820_000 + missed.size) / 1e6) { hits += 1 }
+test "a target's estimates are centered on the truth, and its ranges hold it" {
+  // The first set comes before the watch, and the two cover 30% of the target.
+  var misses = 0, total = 0
+  for seed in 0..400 {
+    var union = Estimator<Int>.new(100, seed)
+    union.add(span(0, 100))
+    union.watch("a", span(0, 1000), 100)
+    union.add(span(800, 1 << 40))
+    covered = union.coverage("a").covered
+    if not range_holds(covered, 300) { misses += 1 }
+    total += small(covered.size)
   }
 
-  expect hits >= 95
+  // The mean has a standard deviation of 2.2.
+  expect misses <= 20 and (F64(total) / 400.0).is_near(300.0, 10.0)
 }

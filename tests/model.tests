@@ -177,20 +177,3 @@ test "targets change no answer about the union, whatever the sets say" (
     expect union.estimate() == plain.estimate() and union.examples(100) == plain.examples(100)
   }
 }
-
-test "a target's estimates are centered on the truth, and its ranges hold it" {
-  // The first set comes before the watch, and the two cover 30% of the target.
-  var misses = 0, total = 0
-  for seed in 0..400 {
-    var union = Estimator<Int>.new(100, seed)
-    union.add(span(0, 100))
-    union.watch("a", span(0, 1000), 100)
-    union.add(span(800, 1 << 40))
-    covered = union.coverage("a").covered
-    if not range_holds(covered, 300) { misses += 1 }
-    total += small(covered.size)
-  }
-
-  // The mean has a standard deviation of 2.2.
-  expect misses <= 20 and (F64(total) / 400.0).is_near(300.0, 10.0)
-}

@@ -1,8 +1,9 @@
-// Ranges have to hold when a program uses one seed throughout.
+// Draws that have to be independent though they come from one seed: the caller's and the
+// estimator's, and those of two watches, on which README.md's two-name remedy rests.
 
 import overlap { Estimator, ImplicitSet }
 import random { Rng }
-import ./helpers { numbers, range_holds, span }
+import ./helpers { numbers, range_holds, share_holds, span }
 
 const billion = 1_000_000_000
 
@@ -70,6 +71,39 @@ test "no generator that a program makes from its seed draws what the estimator h
       for _ in 0..100 { expect not held.has(vast.draw(edit rng)) }
     }
   }
+}
+
+test "each watch draws its own elements, which depend on the seed" {
+  var samples = Set<List<Int>>()
+  for seed in 0..3 {
+    var union = Estimator<Int>.new(10, seed)
+    for _ in 0..3 {
+      union.watch("a", numbers(1, 1 << 40), 10)
+      samples.put(union.missed_examples("a", 10).sorted())
+      union.drop_target("a")
+    }
+  }
+
+  expect samples.size == 9
+}
+
+test "a second name keeps a fair count while the first one's missed examples get covered" {
+  var hits = 0
+  for seed in 0..100 {
+    var union = Estimator<Int>.new(10, seed)
+    for name in ["examples", "score"] { union.watch(name, numbers(1, 1_000_000), 1000) }
+
+    // The first set is added twice, so that the sum of the sets doesn't limit the answers.
+    for _ in 0..2 { union.add(numbers(1, 820_000)) }
+    missed = union.missed_examples("examples", 1000)
+    for element in missed { union.add(numbers(element, element)) }
+    expect union.coverage("examples").share.low > 0.99
+
+    share = union.coverage("score").share
+    if share_holds(share, F64(820_000 + missed.size) / 1e6) { hits += 1 }
+  }
+
+  expect hits >= 95
 }
 
 fn watching(names: [Text], seed: Int) -> Estimator<Int> {

@@ -1,4 +1,4 @@
-// Checks that asking for one example takes little time, however many elements are held.
+// Times asking for one example, which has to be quick however many elements are held.
 
 import overlap { Estimator, GridBox, Point }
 
