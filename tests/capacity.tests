@@ -79,12 +79,6 @@ test "more room gives a better answer about later sets" {
   expect hits >= 180
 }
 
-test "a union is never left inexact in a capacity that it fits" {
-  var union = estimator_of([numbers(1, 20), numbers(11, 30)], 10, 1)
-  union.set_capacity(1000) catch _ {}
-  expect union.capacity < 30 or "{union.estimate()}" == "exactly 30"
-}
-
 fn expect_refused(edit union: Estimator<Int>, capacity: Capacity, highest: Capacity) {
   before = copy union
   expect union.set_capacity(capacity) fails refusal and refusal.highest == highest
@@ -97,6 +91,7 @@ test "a raise has to stay below the largest set, and a refusal leaves no trace" 
   expect "{union.estimate()}" == "exactly 20"
   expect_refused(edit union, 100, highest: 19)
 
+  // The union of 30 would fit in 1,000, but could no longer be counted exactly.
   union.add(numbers(11, 30))
   for capacity in [1000, 20] { expect_refused(edit union, capacity, highest: 19) }
   var unrefused = estimator_of([numbers(1, 20), numbers(11, 30)], 10, seed)
