@@ -1,6 +1,6 @@
 // Changing the union's capacity, through the names that a user sees.
 
-import overlap { Bits, Capacity, CapacityTooHigh, Estimator, Pattern }
+import overlap { Bits, Capacity, CapacityTooHigh, Estimator, GridBox, Pattern, Point }
 import ./helpers { Span, estimator_of, is_within, numbers, range_holds, small, span }
 
 fn held(union: Estimator<Int>) -> List<Int> { union.examples(union.sample_size()) }
@@ -132,6 +132,25 @@ test "a large set leaves room to raise" (seed: Int) {
   for capacity in [1_000_000_000, Size.max_items()] {
     expect strings.set_capacity(capacity) succeeds
   }
+}
+
+test "a raise can move a range's ends, and the highest that a refusal gives is accepted" {
+  var union = Estimator<Point>.new(1000, 1)
+  for side in [(1, 100_000), (50_001, 150_000)] { union.add(GridBox([side])) }
+  at_first = "about 151552 (130833 to 174898)"
+  expect union.sample_size() == 592 and union.halvings == 8 and "{union.estimate()}" == at_first
+
+  union.set_capacity(1023)
+  expect "{union.estimate()}" == at_first
+  union.set_capacity(1024)
+  expect "{union.estimate()}" == "about 151552 (130693 to 175076)"
+
+  union.set_capacity(1_000_000) catch refusal { union.set_capacity(refusal.highest) }
+  expect union.capacity == 99_999 and union.sample_size() == 592
+  expect "{union.estimate()}" == "about 151552 (130052 to 175893)"
+
+  union.set_capacity(1000)
+  expect "{union.estimate()}" == at_first
 }
 
 test "a refusal says how high the capacity can be" {

@@ -1,8 +1,9 @@
-// README.md's examples, in its order, with the answers that it shows.
+// README.md's examples and traps, with the answers that it shows.
 
 import big { Nat }
 import overlap { Estimator, GridBox, ImplicitSet, Point }
 import random { Rng }
+import ./helpers { range_holds }
 
 // `after_add` can make other calls, and is told how many boxes have been added.
 fn expect_first_example<E>(
@@ -79,4 +80,26 @@ test "the example of targets prints what it says" {
   district = union.coverage("district")
   expect "{district.covered}" == "about 755900 (744108 to 767440)"
   expect district.share.value == 0.7559
+}
+
+test "adding the union's own examples as sets ruins its estimate" {
+  var union = Estimator<Point>.new(capacity: 1000, seed: 1)
+  for side in [(1, 1_000_000_000), (1_000_000_001, 2_000_000_000)] { union.add(GridBox([side])) }
+  expect range_holds(union.estimate(), 2_000_000_000)
+
+  for point in union.examples(1000) { union.add(GridBox([(point[0], point[0])])) }
+  expect "{union.estimate()}" == "about 1.00e9 (1.00e9 to 1.00e9)"
+}
+
+test "an empty sample's estimate is the least that's certain, and its range is still of use" {
+  var union = Estimator<Point>.new(capacity: 10, seed: 0)
+  for _ in 0..100 {
+    for at in 0..100 {
+      union.add(GridBox([(at * 1_000_000 + 1, (at + 1) * 1_000_000)]))
+    }
+  }
+
+  expect union.sample_size() == 0 and union.examples(10).is_empty()
+  expect "{union.estimate()}" == "about 1.00e6 (1.00e6 to 3.56e8)"
+  expect range_holds(union.estimate(), 100_000_000)
 }

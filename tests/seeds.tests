@@ -1,7 +1,7 @@
 // Draws that have to be independent though they come from one seed: the caller's and the
 // estimator's, and those of two watches, on which README.md's two-name remedy rests.
 
-import overlap { Estimator, ImplicitSet }
+import overlap { Estimator, GridBox, ImplicitSet, Point }
 import random { Rng }
 import ./helpers { numbers, range_holds, share_holds, span }
 
@@ -85,6 +85,24 @@ test "each watch draws its own elements, which depend on the seed" {
   }
 
   expect samples.size == 9
+}
+
+// Watches a million numbers as "a", and returns all that are held for it.
+fn draws_for_a(take union: Estimator<Point>) -> List<Point> {
+  union.watch("a", GridBox([(1, 1_000_000)]), 1000)
+  union.missed_examples("a", 1000)
+}
+
+test "another watch doesn't change a target's elements, but an earlier drop does" {
+  var union = Estimator<Point>.new(100, 1)
+  alone = draws_for_a(union)
+  expect alone.size == 1000 and alone[..3] == [[953_594], [922_759], [744_549]]
+
+  union.watch("b", GridBox([(1, 10)]), 10)
+  expect draws_for_a(union) == alone
+
+  union.drop_target("b")
+  expect draws_for_a(union)[..3] == [[234_601], [785_061], [41_467]]
 }
 
 test "a second name keeps a fair count while the first one's missed examples get covered" {

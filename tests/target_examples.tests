@@ -1,7 +1,7 @@
 // Which elements `missed_examples` and `covered_examples` give, and in what order.
 
 import big { Nat }
-import overlap { Estimator, ImplicitSet }
+import overlap { Estimator, GridBox, ImplicitSet, Point }
 import random { Rng }
 import ./helpers { numbers, span }
 
@@ -16,6 +16,16 @@ test "a target's elements move from missed to covered, however large the union" 
   expect union.missed_examples("a", 9).sorted() == [2, 3]
   expect union.covered_examples("a", 9).sorted() == [1, 4, 5]
   expect union.covered_examples("a", 2).size == 2 and union.missed_examples("a", 0).is_empty()
+}
+
+test "examples keep their order as they get covered" {
+  var union = Estimator<Point>.new(100, 1)
+  union.watch("a", GridBox([(1, 8)]), 8)
+  expect union.missed_examples("a", 8) == [[4], [3], [6], [7], [1], [2], [8], [5]]
+
+  union.add(GridBox([(3, 6)]))
+  expect union.missed_examples("a", 8) == [[7], [1], [2], [8]]
+  expect union.covered_examples("a", 8) == [[4], [3], [6], [5]]
 }
 
 test "a target holds as many elements as its capacity and its size allow" {

@@ -1,6 +1,6 @@
 // When a target can be watched or dropped, and every way that a call about a target can fail.
 
-import overlap { CantWatch, Estimator, Share, UnknownTarget }
+import overlap { CantWatch, Estimator, GridBox, Point, Share, UnknownTarget }
 import ./helpers { Liar, exact, numbers, span }
 
 test "a target can be watched late, until the rate drops" (seed: Int) {
@@ -83,5 +83,18 @@ test "a failure doesn't change what a later target holds" (seed: Int) {
   untroubled.watch("b", numbers(1, 1000), 10)
   for name in ["a", "b"] {
     expect union.missed_examples(name, 10) == untroubled.missed_examples(name, 10)
+  }
+}
+
+test "any text is a name, and names are compared byte for byte" {
+  var union = Estimator<Point>.new(100, 1)
+  for at, name in ["", "a", "A", "a "] {
+    expect union.watch(name, GridBox([(1, at + 1)]), 10) succeeds
+  }
+
+  union.drop_target("a")
+  expect union.coverage("a") fails UnknownTarget { name: "a" }
+  for (name, missed) in [("", 1), ("A", 3), ("a ", 4)] {
+    expect union.coverage(name).missed == exact(missed)
   }
 }
