@@ -11,6 +11,7 @@ must only panic explicitly
 import big { Nat }
 import random { Rng }
 import xxh
+import ./sampling/counts { capped, nat }
 import ./sampling/coverage { adds_up, coverage_from_sample, is_within_limits }
 import ./sampling/depths { Depth, deepest }
 import ./sampling/estimates
@@ -410,7 +411,7 @@ pub fn Estimator.set_capacity(edit self, capacity: Capacity) fails CapacityTooHi
 
 // Returns how many elements the union is certain to have, once the rate has dropped.
 fn Estimator.least_size(self) -> Nat {
-  overflow_size = Nat.from_u64(u64(@overflow_size))
+  overflow_size = nat(@overflow_size)
   if @largest_size.compare(overflow_size) > 0 { @largest_size } else { overflow_size }
 }
 
@@ -435,7 +436,7 @@ pub fn Estimator.estimate(self, confidence: Confidence = 0.95) -> Estimate {
       and result.high.value() == min(max(uncut.high.value(), result.size.value()), most)
   }
 
-  if @halvings == 0 { return estimates.exactly(Nat.from_u64(u64(@held.size))) }
+  if @halvings == 0 { return estimates.exactly(nat(@held.size)) }
 
   scaled_up = estimates.from_sample(@held.size, @halvings, @capacity, confidence)
   scaled_up.within(@least_size(), @total_size)
@@ -500,8 +501,7 @@ pub fn Estimator.watch<Element: Key + Copy + Owned, S: ImplicitSet of Element>(
   // that's used again, with no need to remember the names that were dropped.
   var rng = generator(@seed, "target {@targets_dropped} {name}")
   size = set.size()
-  count = if size.to_u64() is some(small) and small < capacity { Int(small) } else { capacity }
-  var elements = draw_checked(set, size, count, @held, edit rng) catch problem {
+  var elements = draw_checked(set, size, capped(size, capacity), @held, edit rng) catch problem {
     fail :bad_set(problem)
   }
 
@@ -555,7 +555,7 @@ pub fn Estimator.coverage(self, name: Str, confidence: Confidence = 0.95) -> Cov
 
   target = @target(name)
   covered = target.probes.count(probe => probe.is_covered)
-  union_limit = if @halvings == 0 { Nat.from_u64(u64(@held.size)) } else { @total_size }
+  union_limit = if @halvings == 0 { nat(@held.size) } else { @total_size }
   coverage_from_sample(target.size, covered, target.probes.size - covered, union_limit, confidence)
 }
 

@@ -1,6 +1,7 @@
 // Turns what was seen of a target's sample into estimates of how much of the target is covered.
 
 import big { Integer, Nat }
+import ./counts { nat }
 import ./estimates { Confidence, Estimate }
 
 // A part of a target, from 0 to 1. The true share is from `low` to `high`, with the confidence that
@@ -115,8 +116,6 @@ fn leading_bits(n: Nat) -> (F64, Size) {
   shift = max(n.bit_length() - share_bits, 0)
   (n.shr(shift).to_integer().to_float() else panic("64 bits fit in a float"), shift)
 }
-
-fn nat(count: Size) -> Nat { Nat.from_u64(u64(count)) }
 
 fn minus(size: Nat, part: Nat) -> Nat {
   size.checked_sub(part) else panic("a part of a target is no larger than the whole")

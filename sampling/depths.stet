@@ -6,6 +6,7 @@
 
 import big { Nat }
 import random { Rng }
+import ./counts { capped }
 
 // The number of halvings that an element survives. It's at least k with probability 2^-k.
 pub type Depth = Int where 0 <= it <= 1 << 55
@@ -23,7 +24,7 @@ pub fn deepest(size: Nat, halvings: Size, limit: Size, edit rng: Rng) -> List<De
   // At the full rate, nothing is left to chance.
   claim if halvings == 0 { result.size == min(size.value(), limit) }
 
-  wanted = if size.to_u64() is some(small) and small < limit { Int(small) } else { limit }
+  wanted = capped(size, limit)
   shift = max(size.bit_length() - max_size_bits, 0)
   scaled_size = size.shr(shift).to_integer().to_float() else panic("128 bits fit in a float")
 

@@ -1,6 +1,7 @@
 // Turns the number of elements in a sample into an estimate with an error range.
 
 import big { Integer, Nat }
+import ./counts { nat }
 
 // How often an error range has to hold the true size, such as 0.95.
 pub type Confidence = F64 where 0.0 < it < 1.0
@@ -59,7 +60,7 @@ pub fn from_sample(
   high = x + exponent + (exponent * exponent + 2.0 * exponent * x).sqrt()
 
   Estimate {
-    size: Nat.from_u64(u64(count)).shl(halvings),
+    size: nat(count).shl(halvings),
     low: if low < 1.0 { Nat.zero() } else { scaled(low, halvings) },
     high: scaled(high, halvings),
     is_exact: false,

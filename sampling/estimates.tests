@@ -1,9 +1,12 @@
 import ../tests/helpers { range_holds_big }
 
-fn nat(n: u64) -> Nat { Nat.from_u64(n) }
-
 fn rough(low: u64, size: u64, high: u64) -> Estimate {
-  Estimate { size: nat(size), low: nat(low), high: nat(high), is_exact: false }
+  Estimate {
+    size: Nat.from_u64(size),
+    low: Nat.from_u64(low),
+    high: Nat.from_u64(high),
+    is_exact: false,
+  }
 }
 
 test "a range matches one that was worked out by hand" {
@@ -40,7 +43,7 @@ test "an empty sample doesn't claim that the union is empty" {
 
 test "a low end of under one held element is 0, which the range's confidence relies on" {
   lows = List.filled_by(8, count => from_sample(count, 10, 1, 0.95).low)
-  expect lows == [0, 0, 0, 0, 0, 0, 1129, 1599].map(low => nat(u64(low)))
+  expect lows == [0, 0, 0, 0, 0, 0, 1129, 1599].map(low => nat(low))
 }
 
 test "scaling a range's end loses nothing" {
@@ -77,7 +80,7 @@ fn chance_of_missing(mean: F64, capacity: Size, confidence: Confidence) -> F64 {
 }
 
 fn chance_of_missing_with(count: Size, mean: F64, capacity: Size, confidence: Confidence) -> F64 {
-  truth = nat(u64(mean.ldexp(30).to_int() else panic("the mean is small")))
+  truth = nat(mean.ldexp(30).to_int() else panic("the mean is small"))
   estimate = from_sample(count, 30, capacity, confidence)
   if range_holds_big(estimate, truth) { return 0.0 }
   (F64(count) * mean.ln() - mean - F64(count + 1).ln_gamma()).exp()
