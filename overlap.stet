@@ -11,7 +11,7 @@ must only panic explicitly
 import big { Nat }
 import random { Rng }
 import xxh
-import ./sampling/counts { capped, nat }
+import ./sampling/counts { capped, nat, raise_to }
 import ./sampling/coverage { adds_up, coverage_from_sample, is_within_limits }
 import ./sampling/depths { Depth, deepest }
 import ./sampling/estimates
@@ -75,12 +75,12 @@ pub type Estimator<Element: Key + Copy + Owned> {
   internal readonly held: List<Held<Element>>,
   rng: Rng,
 
-  // The union is no smaller than its largest set, and no larger than all of them together.
-  internal readonly largest_size: Nat,
-  internal readonly total_size: Nat,
+  // The union is certain to have this many elements. It's the most that were ever known of at once:
+  // in one set, or in a sample that didn't fit.
+  internal readonly least_size: Nat,
 
-  // Nor is it smaller than the most elements that were seen not to fit, when the rate dropped.
-  internal readonly overflow_size: Size,
+  // The union is no larger than all of its sets together.
+  internal readonly total_size: Nat,
 
   // Each watch makes its own generator from the seed, so that it can't change the union's draws.
   internal readonly targets: Map<Text, Target<Element>>,
@@ -89,11 +89,11 @@ pub type Estimator<Element: Key + Copy + Owned> {
 }
   claim @held.size <= @capacity
   claim every each in @held { each.depth >= @halvings }
-  claim @total_size.value() >= max(@largest_size.value(), @held.size)
-  claim @total_size.value() >= @overflow_size and (@halvings > 0) == (@overflow_size > 0)
+  claim @total_size.value() >= max(@least_size.value(), @held.size)
 
-  // A union that can't be counted exactly any more is certain not to fit.
-  claim if @halvings > 0 { @capacity < max(@largest_size.value(), @overflow_size) }
+  // A union that can't be counted exactly any more is certain not to fit. The sample does fit, so
+  // from then on `least_size` is also above the number of held elements.
+  claim if @halvings > 0 { @capacity < @least_size.value() }
 
 // The same seed and the same sets always give the same answers.
 pub fn Estimator.new(capacity: Capacity, seed: Int) -> Estimator<Element> {
@@ -105,9 +105,8 @@ pub fn Estimator.new(capacity: Capacity, seed: Int) -> Estimator<Element> {
     halvings: 0,
     held: [],
     rng: generator(seed, "the union"),
-    largest_size: Nat.zero(),
+    least_size: Nat.zero(),
     total_size: Nat.zero(),
-    overflow_size: 0,
     targets: Map(),
     seed,
     targets_dropped: 0,
@@ -134,13 +133,15 @@ pub fn Estimator.add<Element: Key + Copy + Owned, S: ImplicitSet of Element>(edi
 
   claim if succeeds {
     @total_size.value() == old @total_size.value() + set.size().value()
-      and @largest_size.value() == max(old @largest_size.value(), set.size().value())
+  }
+
+  claim if succeeds {
+    overflowed = if @halvings > old @halvings { @capacity + 1 } else { 0 }
+    @least_size.value() == max(old @least_size.value(), max(set.size().value(), overflowed))
   }
 
   // The rate only drops if there are known to be more elements than the sample can hold.
   claim if @halvings > old @halvings { outside.size + set.size().value() > @capacity }
-  claim @overflow_size
-    == max(old @overflow_size, if @halvings > old @halvings { @capacity + 1 } else { 0 })
 
   // Until it does, the sample gains the whole set and loses nothing.
   claim if succeeds and @halvings == 0 {
@@ -176,10 +177,13 @@ fn Estimator.add_with_size<Element: Key + Copy + Owned, S: ImplicitSet of Elemen
   // Only this can fail, so it comes before any change to the sample.
   fresh = draw_fresh(set, size, @held, @halvings, @capacity, edit @rng)
   replace_covered(edit @held, set, fresh)
-  if @held.size > @capacity { @overflow_size = max(@overflow_size, @capacity + 1) }
-  @halvings = thin(edit @held, @halvings, @capacity)
   @total_size = @total_size.add(size)
-  if size.compare(@largest_size) > 0 { @largest_size = size }
+  raise_to(edit @least_size, size)
+
+  // README.md's rule for raising the capacity counts an overflow as one more than the capacity,
+  // however many elements happened to be drawn.
+  if @held.size > @capacity { raise_to(edit @least_size, nat(@capacity + 1)) }
+  @halvings = thin(edit @held, @halvings, @capacity)
   cover_targets(edit @targets, set)
 }
 
@@ -372,7 +376,7 @@ proof fn thinning_twice<Element: Owned>(held: [Held<Element>], first: Int, secon
 // Changes the most elements that the union's sample may hold. If it has more, the rate drops until
 // it fits. Targets keep their own capacities and elements.
 pub fn Estimator.set_capacity(edit self, capacity: Capacity) fails CapacityTooHigh {
-  spec certain = max(old @largest_size.value(), old @overflow_size)
+  spec certain = old @least_size.value()
   claim terminates
   claim fails == (old @halvings > 0 and capacity >= certain)
   claim if fails refusal { refusal.highest == certain - 1 and identical(self, old self) }
@@ -390,18 +394,18 @@ pub fn Estimator.set_capacity(edit self, capacity: Capacity) fails CapacityTooHi
   claim if old @held.size > capacity {
     @halvings > old @halvings
       and (old @held).count(each => each.depth >= @halvings - 1) > capacity
-      and @overflow_size == max(old @overflow_size, old @held.size)
+      and @least_size.value() == max(certain, old @held.size)
   }
 
-  claim @largest_size == old @largest_size and @total_size == old @total_size
+  claim @total_size == old @total_size
 
   // A union that fits has to be exact, and the elements that were dropped can't be had back.
-  if @halvings > 0 and @least_size().to_u64() is some(least) and least <= capacity {
+  if @halvings > 0 and @least_size.to_u64() is some(least) and least <= capacity {
     fail CapacityTooHigh { highest: Int(least) - 1 }
   }
 
   if @held.size > capacity {
-    @overflow_size = max(@overflow_size, @held.size)
+    raise_to(edit @least_size, nat(@held.size))
     @halvings = thin(edit @held, @halvings, capacity)
     @held.shrink_to_fit()
   }
@@ -409,21 +413,16 @@ pub fn Estimator.set_capacity(edit self, capacity: Capacity) fails CapacityTooHi
   @capacity = capacity
 }
 
-// Returns how many elements the union is certain to have, once the rate has dropped.
-fn Estimator.least_size(self) -> Nat {
-  overflow_size = nat(@overflow_size)
-  if @largest_size.compare(overflow_size) > 0 { @largest_size } else { overflow_size }
-}
-
 // Estimates the size of the union of the sets so far.
 pub fn Estimator.estimate(self, confidence: Confidence = 0.95) -> Estimate {
   claim result.low.value() <= result.size.value() <= result.high.value()
   claim if result.is_exact { result.low.value() == result.high.value() }
+  claim result.low.value() >= @held.size
   claim if @halvings == 0 { result.is_exact and result.size.value() == @held.size }
 
   // Once the rate has dropped, each held element stands for 2^halvings. The range is the one for
   // this sample, this capacity and the caller's confidence. Both are cut to what's certain.
-  spec least = max(@largest_size.value(), max(@overflow_size, @held.size))
+  spec least = @least_size.value()
   spec most = @total_size.value()
   claim if @halvings > 0 {
     result.size.value() == min(max(@held.size * big.power(2, @halvings), least), most)
@@ -439,7 +438,7 @@ pub fn Estimator.estimate(self, confidence: Confidence = 0.95) -> Estimate {
   if @halvings == 0 { return estimates.exactly(nat(@held.size)) }
 
   scaled_up = estimates.from_sample(@held.size, @halvings, @capacity, confidence)
-  scaled_up.within(@least_size(), @total_size)
+  scaled_up.within(@least_size, @total_size)
 }
 
 // Returns `count` different elements of the union, or the whole sample if it has fewer. Each

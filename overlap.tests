@@ -245,9 +245,8 @@ fn thinned(count: Size, capacity: Capacity) -> Estimator<Int> {
     halvings: 10,
     held: List.filled_by(count, element => Held { element, depth: 10 }),
     rng: random.new(1),
-    largest_size: Nat.from_u64(1),
+    least_size: nat(capacity + 1),
     total_size: Nat.from_u64(1 << 40),
-    overflow_size: capacity + 1,
     targets: Map(),
     seed: 1,
     targets_dropped: 0,

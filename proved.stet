@@ -164,13 +164,11 @@ pub fn add_pattern(edit union: Estimator<Bits>, pattern: Pattern) fails BadSet {
 // Adds each set in turn, and goes on after one that's refused. It also returns the accepted ones.
 fn add_all(sets: [AnySet], capacity: Capacity, seed: Int) -> (Estimator<Int>, List<AnySet>) {
   claim result.0.capacity == capacity and follows(result.0, result.1)
-  claim if result.0.halvings > 0 { result.0.overflow_size > capacity }
 
   var union = Estimator<Int>.new(capacity, seed), accepted = List<AnySet>()
   for set in sets {
     // A refusal keeps this true, since it changes neither the sample nor the accepted sets.
     invariant union.capacity == capacity and follows(union, accepted)
-    invariant if union.halvings > 0 { union.overflow_size > capacity }
 
     add_to(edit union, set, accepted) catch _ { continue }
     accepted.push(set)
@@ -225,16 +223,15 @@ proof fn count_outside(union: Estimator<Int>, before: [Int], set: AnySet) {
 spec fn follows(union: Estimator<Int>, accepted: [AnySet]) -> Bool {
   has_no_repeats(union.held)
     and (every each in union.held { is_covered(each.element, accepted) })
-    and (every set in accepted { set.stated_size.value() <= union.largest_size.value() })
-    and (if union.halvings == 0 { union.largest_size.value() <= union.held.size })
+    and (every set in accepted { set.stated_size.value() <= union.least_size.value() })
+    and (if union.halvings == 0 { union.least_size.value() <= union.held.size })
     and union.total_size.value() == accepted.sum(set => set.stated_size.value())
     and if state_true_sizes(accepted) { describes(union, union_of(accepted)) }
 }
 
 // What an estimator knows for certain about the size of the union, whose elements are `all`.
 spec fn describes(union: Estimator<Int>, all: [Int]) -> Bool {
-  union.largest_size.value() <= all.size <= union.total_size.value()
-    and union.overflow_size <= all.size
+  union.least_size.value() <= all.size <= union.total_size.value()
     and if union.halvings == 0 { all.size == union.held.size }
 }
 

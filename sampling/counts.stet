@@ -1,4 +1,4 @@
-// Converts between a count of elements that are in memory, and a size that may be far larger.
+// Small steps with counts of elements that are in memory, and with sizes that may be far larger.
 
 import big { Nat }
 
@@ -9,4 +9,11 @@ pub fn capped(size: Nat, limit: Size) -> Size {
   claim result == min(size.value(), limit)
 
   if size.to_u64() is some(small) and small < limit { Int(small) } else { limit }
+}
+
+// Raises a size to another, if it's lower.
+pub fn raise_to(edit size: Nat, other: Nat) {
+  claim size.value() == max(old size.value(), other.value())
+
+  if other.compare(size) > 0 { size = other }
 }
