@@ -13,10 +13,11 @@ import random { Rng }
 import xxh
 import ./sampling/counts { capped, nat, raise_to }
 import ./sampling/coverage { adds_up, coverage_from_sample, is_within_limits }
-import ./sampling/depths { Depth, deepest }
+import ./sampling/depths { deepest }
 import ./sampling/estimates
+import ./sampling/sample { Held, has_no_repeats, held_members, holds, replace_covered, thin }
 import ./sampling/sets { draw_distinct }
-import ./sampling/targets { Target }
+import ./sampling/targets { Target, cover_targets }
 import ./shapes/boxes
 import ./shapes/patterns
 
@@ -66,8 +67,6 @@ CapacityTooHigh is Shown {
     "the capacity can be at most {@highest}, since the union has outgrown its sample"
   }
 }
-
-internal data Held<Element: Owned> { element: Element, depth: Depth }
 
 pub type Estimator<Element: Key + Copy + Owned> {
   pub readonly capacity: Capacity,
@@ -187,14 +186,6 @@ fn Estimator.add_with_size<Element: Key + Copy + Owned, S: ImplicitSet of Elemen
   cover_targets(edit @targets, set)
 }
 
-// This loop is kept out of `add`, so that a proof can compare two adds with different targets.
-fn cover_targets<Element: Key + Copy + Owned, S: ImplicitSet of Element>(
-  edit watched: Map<Text, Target<Element>>,
-  set: S,
-) {
-  for _, edit target in watched { target.cover(set) }
-}
-
 // Samples a set at the current rate. It stops at one more than the capacity, which is sure to
 // overflow. Thinning then drops the last of those, so it would have dropped any shallower ones too.
 fn draw_fresh<Element: Key + Copy + Owned, S: ImplicitSet of Element>(
@@ -302,75 +293,6 @@ fn known_members<Element: Key + Copy + Owned, S: ImplicitSet of Element>(
   }
 
   known
-}
-
-// Puts a set's fresh samples in place of the held ones that it covers. Keeping both would give an
-// element another chance of being held for each set that it's in.
-fn replace_covered<S: ImplicitSet>(
-  edit held: List<Held<S.Element>>,
-  set: S,
-  take fresh: List<Held<S.Element>>,
-) {
-  claim identical(held, (old held).filter(each => not set.has(each.element)) + old fresh)
-  claim every each in held { (old held).has(each) or (old fresh).has(each) }
-  claim held.size <= old held.size + old fresh.size
-  claim if has_no_repeats(old held)
-      and has_no_repeats(old fresh)
-      and every each in old fresh { set.has(each.element) } {
-    has_no_repeats(held)
-  }
-
-  claim every each in old held {
-    if not set.has(each.element) or holds(old fresh, each.element) { holds(held, each.element) }
-  }
-
-  held.retain(each => not set.has(each.element))
-  held.append(fresh)
-}
-
-// Halves the rate until the sample fits, and returns the new number of halvings.
-fn thin<Element: Key + Owned>(
-  edit held: List<Held<Element>>,
-  halvings: Size,
-  capacity: Capacity,
-) -> Size {
-  proved require every each in held { each.depth >= halvings }
-  claim terminates
-  claim held.size <= capacity and result >= halvings
-  claim identical(held, (old held).filter(each => each.depth >= result))
-  claim held.size <= old held.size and every each in held { each.depth >= result }
-  claim if result > halvings { old held.size > capacity } else { identical(held, old held) }
-  claim if has_no_repeats(old held) { has_no_repeats(held) }
-
-  // With one halving fewer, it would have overflowed.
-  claim if result > halvings {
-    (old held).count(each => each.depth >= result - 1) > capacity
-  }
-
-  var needed = halvings
-  while held.size > capacity {
-    decreases held.size
-    invariant needed >= halvings
-    invariant identical(held, (old held).filter(each => each.depth >= needed))
-    invariant needed == halvings or (old held).count(each => each.depth >= needed - 1) > capacity
-
-    // The halvings that wouldn't drop anything are skipped, since there may be thousands.
-    shallowest = held.min_by(each => each.depth) else panic("an overfull sample isn't empty")
-    proof thinning_twice(old held, needed, shallowest.depth)
-    proof thinning_twice(old held, needed, shallowest.depth + 1)
-    needed = shallowest.depth + 1
-    held.retain(each => each.depth >= needed)
-  }
-
-  needed
-}
-
-proof fn thinning_twice<Element: Owned>(held: [Held<Element>], first: Int, second: Int) {
-  require first <= second
-  claim identical(
-    held.filter(each => each.depth >= first).filter(each => each.depth >= second),
-    held.filter(each => each.depth >= second),
-  )
 }
 
 // Changes the most elements that the union's sample may hold. If it has more, the rate drops until
@@ -509,18 +431,6 @@ pub fn Estimator.watch<Element: Key + Copy + Owned, S: ImplicitSet of Element>(
   @targets.put(name, Target.new(size, elements, held_members(set, @held)))
 }
 
-// Returns the held elements that a set has.
-fn held_members<Element: Key + Copy + Owned, S: ImplicitSet of Element>(
-  set: S,
-  held: [Held<Element>],
-) -> Set<Element> {
-  claim every element: Element {
-    result.has(element) == (set.has(element) and holds(held, element))
-  }
-
-  Set.of(held.filter(each => set.has(each.element)).map(each => each.element))
-}
-
 // Forgets a target, which frees its name and its memory.
 pub fn Estimator.drop_target(edit self, name: Str) fails UnknownTarget {
   claim fails == not (old @targets).has(name)
@@ -582,12 +492,4 @@ fn Estimator.target(self, name: Str) -> read Target<Element> fails UnknownTarget
 // The two estimators differ in nothing but their targets.
 internal spec fn Estimator.has_same_union(self, other: Estimator<Element>) -> Bool {
   identical(self, Estimator { ..other, targets: @targets, targets_dropped: @targets_dropped })
-}
-
-spec fn holds<Element: Key + Owned>(held: [Held<Element>], element: Element) -> Bool {
-  held.map(each => each.element).has(element)
-}
-
-internal spec fn has_no_repeats<Element: Key + Owned>(held: [Held<Element>]) -> Bool {
-  held.all_distinct(each => each.element)
 }

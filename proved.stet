@@ -8,11 +8,12 @@ import big { Nat }
 import random { Rng }
 import ./overlap {
   BadSet, Bits, Capacity, CapacityTooHigh, Confidence, Coverage, Estimate, Estimator, GridBox,
-  ImplicitSet, Pattern, Point, has_no_repeats,
+  ImplicitSet, Pattern, Point,
 }
 import ./sampling/coverage { adds_up }
 import ./sampling/depths { deepest }
 import ./sampling/estimates { from_sample }
+import ./sampling/sample { has_no_repeats }
 import ./sampling/sets { draw_another }
 import ./sampling/targets { Target }
 

@@ -49,6 +49,14 @@ fn find_next<Element: Owned>(probes: [Probe<Element>], from: Size, is_covered: B
   probes.size
 }
 
+// This loop is kept out of `add`, so that a proof can compare two adds with different targets.
+pub fn cover_targets<Element: Key + Copy + Owned, S: ImplicitSet of Element>(
+  edit watched: Map<Text, Target<Element>>,
+  set: S,
+) {
+  for _, edit target in watched { target.cover(set) }
+}
+
 // Marks the probes that are in a set.
 pub fn Target.cover<Element: Key + Copy + Owned, S: ImplicitSet of Element>(edit self, set: S) {
   claim @is_after(old self, set)
