@@ -13,10 +13,10 @@ import random { Rng }
 import xxh
 import ./sampling/counts { capped, nat, raise_to }
 import ./sampling/coverage { adds_up, coverage_from_sample, is_within_limits }
-import ./sampling/depths { deepest }
+import ./sampling/draws { draw_checked, draw_fresh }
 import ./sampling/estimates
 import ./sampling/sample { Held, has_no_repeats, held_members, holds, replace_covered, thin }
-import ./sampling/sets { draw_distinct }
+import ./sampling/sets
 import ./sampling/targets { Target, cover_targets }
 import ./shapes/boxes
 import ./shapes/patterns
@@ -184,115 +184,6 @@ fn Estimator.add_with_size<Element: Key + Copy + Owned, S: ImplicitSet of Elemen
   if @held.size > @capacity { raise_to(edit @least_size, nat(@capacity + 1)) }
   @halvings = thin(edit @held, @halvings, @capacity)
   cover_targets(edit @targets, set)
-}
-
-// Samples a set at the current rate. It stops at one more than the capacity, which is sure to
-// overflow. Thinning then drops the last of those, so it would have dropped any shallower ones too.
-fn draw_fresh<Element: Key + Copy + Owned, S: ImplicitSet of Element>(
-  set: S,
-  size: Nat,
-  held: [Held<Element>],
-  halvings: Size,
-  capacity: Capacity,
-  edit rng: Rng,
-) -> List<Held<Element>> fails BadSet {
-  claim if succeeds { has_no_repeats(result) }
-  claim if succeeds {
-    every each in result { set.has(each.element) and each.depth >= halvings }
-  }
-
-  claim if succeeds { result.size <= size.value() }
-  claim if succeeds and halvings == 0 { result.size == min(size.value(), capacity + 1) }
-
-  // The set has no more of the held elements than its size, and one that's drawn in full has no
-  // others.
-  claim if succeeds and has_no_repeats(held) {
-    held.count(each => set.has(each.element)) <= size.value()
-  }
-
-  claim if succeeds and result.size == size.value() {
-    every each in held {
-      if set.has(each.element) { holds(result, each.element) }
-    }
-  }
-
-  depths = deepest(size, halvings, capacity + 1, edit rng)
-  elements = draw_checked(set, size, depths.size, held, edit rng)
-  if elements.size != depths.size { panic("each depth gets an element") }
-  List.filled_by(depths.size, at => Held { element: elements[at], depth: depths[at] })
-}
-
-// Returns `count` different elements of a set, and refuses it if its answers are seen to disagree.
-fn draw_checked<Element: Key + Copy + Owned, S: ImplicitSet of Element>(
-  set: S,
-  size: Nat,
-  count: Size,
-  held: [Held<Element>],
-  edit rng: Rng,
-) -> List<Element> fails BadSet {
-  proved require count <= size.value()
-  claim if succeeds {
-    result.size == count and result.all_distinct(element => element)
-  }
-
-  claim if succeeds {
-    every element in result { set.has(element) }
-  }
-
-  claim if succeeds and has_no_repeats(held) {
-    held.count(each => set.has(each.element)) <= size.value()
-  }
-
-  claim if succeeds and count == size.value() {
-    every each in held {
-      if set.has(each.element) { result.has(each.element) }
-    }
-  }
-
-  drawn = draw_distinct(set, size, count, edit rng)
-
-  // A set that's larger than it says would take more out of the sample than it puts back. Only a
-  // small one can be found out, so the others are spared the search.
-  if size.to_u64() is some(small) and small < drawn.size + held.size {
-    if known_members(set, drawn, held).size > small { fail :too_many_elements }
-  }
-
-  drawn.into_list()
-}
-
-// Returns the elements that were drawn from a set, together with the held ones that it has.
-fn known_members<Element: Key + Copy + Owned, S: ImplicitSet of Element>(
-  set: S,
-  drawn: Set<Element>,
-  held: [Held<Element>],
-) -> Set<Element> {
-  claim every element in result { drawn.has(element) or set.has(element) }
-  claim if has_no_repeats(held) { held.count(each => set.has(each.element)) <= result.size }
-  claim if result.size <= drawn.size {
-    every each in held {
-      if set.has(each.element) { drawn.has(each.element) }
-    }
-  }
-
-  var known = copy drawn
-  for at, each in held {
-    invariant every earlier in held[..at] {
-      if set.has(earlier.element) { known.has(earlier.element) }
-    }
-
-    invariant known.size >= drawn.size
-    invariant if known.size == drawn.size {
-      every element in known { drawn.has(element) }
-    }
-
-    if set.has(each.element) { known.put(each.element) }
-  }
-
-  proof if has_no_repeats(held) {
-    pigeonhole(held.filter(each => set.has(each.element)), each => each.element, known.keys())
-  }
-
-  known
 }
 
 // Changes the most elements that the union's sample may hold. If it has more, the rate drops until

@@ -12,9 +12,9 @@ import ./overlap {
 }
 import ./sampling/coverage { adds_up }
 import ./sampling/depths { deepest }
+import ./sampling/draws { draw_another }
 import ./sampling/estimates { from_sample }
 import ./sampling/sample { has_no_repeats }
-import ./sampling/sets { draw_another }
 import ./sampling/targets { Target }
 
 // Nothing ties the three fields to each other.
@@ -85,7 +85,7 @@ pub fn sample_any_set(edit union: Estimator<Int>, set: AnySet) fails BadSet {
   }
 
   claim if succeeds {
-    any overlap.draw_fresh<Int, AnySet> returned fresh {
+    any draws.draw_fresh<Int, AnySet> returned fresh {
       offered = outside + fresh
       (any deepest returned depths { depths == fresh.map(each => each.depth) })
         and union.held == offered.filter(each => each.depth >= union.halvings)
@@ -102,7 +102,7 @@ pub fn sample_any_set(edit union: Estimator<Int>, set: AnySet) fails BadSet {
 // can refuse it, and that's told the set's own size.
 pub fn add_any_set(edit union: Estimator<Int>, set: AnySet) fails BadSet {
   claim if fails :too_many_elements {
-    any overlap.known_members<Int, AnySet> returned known {
+    any draws.known_members<Int, AnySet> returned known {
       known.size > set.stated_size.value() and every element in known { set.members.has(element) }
     }
   }
