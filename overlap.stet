@@ -15,7 +15,9 @@ import ./sampling/counts { capped, nat, raise_to }
 import ./sampling/coverage { adds_up, coverage_from_sample, is_within_limits }
 import ./sampling/draws { draw_checked, draw_fresh }
 import ./sampling/estimates
-import ./sampling/sample { Held, has_no_repeats, held_members, holds, replace_covered, thin }
+import ./sampling/sample {
+  Held, has_no_repeats, held_members, holds, pick_evenly, replace_covered, thin,
+}
 import ./sampling/sets
 import ./sampling/targets { Target, cover_targets }
 import ./shapes/boxes
@@ -94,7 +96,7 @@ pub type Estimator<Element: Key + Copy + Owned> {
   // from then on `least_size` is also above the number of held elements.
   claim if @halvings > 0 { @capacity < @least_size.value() }
 
-// The same seed and the same sets always give the same answers.
+// The same seed and the same calls, in the same order, always give the same answers.
 pub fn Estimator.new(capacity: Capacity, seed: Int) -> Estimator<Element> {
   claim result.capacity == capacity and result.halvings == 0 and result.held.is_empty()
   claim result.targets.is_empty()
@@ -263,16 +265,10 @@ pub fn Estimator.examples(self, count: Size) -> List<Element> {
     any each in @held { each.element == element }
   }
 
-  // The sample is in the order of the stream, so its first few would favor the oldest sets.
+  // The estimator's generator is only copied, so that asking changes no later draw.
   var seeds = copy @rng
   var rng = random.new(seeds.next())
-  if count < @held.size / 16 { return rng.sample(@held, count).map(each => each.element) }
-
-  // This picks the same elements as `sample`, and is several times as fast for many of them.
-  var elements = @held.map(each => each.element)
-  for at in 0..min(count, elements.size) { elements.swap(at, at + rng.below(elements.size - at)) }
-  elements.truncate(count)
-  elements
+  pick_evenly(@held, count, edit rng)
 }
 
 // Returns the number of elements in the sample.

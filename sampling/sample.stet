@@ -1,5 +1,6 @@
 // The steps that keep the union's sample, which is a list of held elements.
 
+import random { Rng }
 import ./depths { Depth }
 import ./sets { ImplicitSet }
 
@@ -72,6 +73,28 @@ proof fn thinning_twice<Element: Owned>(held: [Held<Element>], first: Int, secon
     held.filter(each => each.depth >= first).filter(each => each.depth >= second),
     held.filter(each => each.depth >= second),
   )
+}
+
+// `Rng.sample` takes no time over the elements that it doesn't pick, but each pick costs as much as
+// copying about 7 to 25 points, or more Ints. So from about one element in this many, it's quicker
+// to copy them all. Both ways pick the same elements, so this only affects the time.
+const copies_per_pick = 16
+
+// Returns `count` of the held elements, or all if there are fewer, in a random order. The sample is
+// in the order of the stream, so its first few would favor the oldest sets.
+pub fn pick_evenly<Element: Key + Copy + Owned>(
+  held: [Held<Element>],
+  count: Size,
+  edit rng: Rng,
+) -> List<Element> {
+  if count < held.size / copies_per_pick {
+    return rng.sample(held, count).map(each => each.element)
+  }
+
+  var elements = held.map(each => each.element)
+  for at in 0..min(count, elements.size) { elements.swap(at, at + rng.below(elements.size - at)) }
+  elements.truncate(count)
+  elements
 }
 
 // Returns the held elements that a set has.

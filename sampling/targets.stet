@@ -71,6 +71,8 @@ pub fn Target.cover<Element: Key + Copy + Owned, S: ImplicitSet of Element>(edit
     }
   }
 
+  // Keeping these up to date inside the loop cost an add up to 9% more instructions, so they're
+  // searched for afterward. Any probe may now be the first covered, but none goes back to missed.
   if has_changed {
     @first_covered = find_next(@probes, from: 0, is_covered: true)
     @first_missed = find_next(@probes, from: @first_missed, is_covered: false)
