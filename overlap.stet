@@ -25,6 +25,7 @@ import ./shapes/patterns
 
 pub trait ImplicitSet = sets.ImplicitSet
 pub type BadSet = sets.BadSet
+pub type Capacity = sample.Capacity
 pub type Confidence = estimates.Confidence
 pub type Estimate = estimates.Estimate
 pub type Coverage = coverage.Coverage
@@ -37,9 +38,6 @@ pub type ReversedSide = boxes.ReversedSide
 pub type Pattern = patterns.Pattern
 pub type Bits = patterns.Bits
 pub type BadPattern = patterns.BadPattern
-
-// The most elements that a sample may hold. Memory is only used for those that it does hold.
-pub type Capacity = Int where 1 <= it <= Size.max_items()
 
 // Why a target can't be watched, in the order that these are checked.
 pub type CantWatch = name_in_use | too_late | bad_set(BadSet)

@@ -4,7 +4,7 @@
 import big { Nat }
 import random { Rng }
 import ./depths { deepest }
-import ./sample { Held, has_no_repeats, holds }
+import ./sample { Capacity, Held, has_no_repeats, holds }
 import ./sets { BadSet, ImplicitSet }
 
 // Samples a set at the current rate. It stops at one more than the capacity, which is sure to
@@ -14,10 +14,9 @@ pub fn draw_fresh<Element: Key + Copy + Owned, S: ImplicitSet of Element>(
   size: Nat,
   held: [Held<Element>],
   halvings: Size,
-  capacity: Size,
+  capacity: Capacity,
   edit rng: Rng,
 ) -> List<Held<Element>> fails BadSet {
-  proved require capacity <= Size.max_items()
   claim if succeeds { has_no_repeats(result) }
   claim if succeeds {
     every each in result { set.has(each.element) and each.depth >= halvings }

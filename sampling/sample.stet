@@ -4,6 +4,9 @@ import random { Rng }
 import ./depths { Depth }
 import ./sets { ImplicitSet }
 
+// The most elements that a sample may hold. Memory is only used for those that it does hold.
+pub type Capacity = Int where 1 <= it <= Size.max_items()
+
 pub data Held<Element: Owned> { element: Element, depth: Depth }
 
 // Puts a set's fresh samples in place of the held ones that it covers. Keeping both would give an
@@ -34,7 +37,7 @@ pub fn replace_covered<S: ImplicitSet>(
 pub fn thin<Element: Key + Owned>(
   edit held: List<Held<Element>>,
   halvings: Size,
-  capacity: Size,
+  capacity: Capacity,
 ) -> Size {
   proved require every each in held { each.depth >= halvings }
   claim terminates
