@@ -74,8 +74,9 @@ pub type Estimator<Element: Key + Copy + Owned> {
   internal readonly held: List<Held<Element>>,
   rng: Rng,
 
-  // The union is certain to have this many elements. It's the most that were ever known of at once:
-  // in one set, or in a sample that didn't fit.
+  // The union is certain to have this many elements. It's the greatest of its largest set's size,
+  // one more than any capacity that a set overflowed, and the size of any sample that a lower
+  // capacity thinned.
   internal readonly least_size: Nat,
 
   // The union is no larger than all of its sets together.
