@@ -26,52 +26,6 @@ AnySet is ImplicitSet {
   fn draw(self, edit rng: Rng) -> Int { @draws[rng.below(@draws.size)] }
 }
 
-// Whatever the sets answer, each example is in one that was accepted, and none is given twice. If
-// those state their true sizes and their union fits, any of its elements can be had.
-pub fn examples_of(
-  sets: [AnySet],
-  capacity: Capacity,
-  seed: Int,
-  count: Size,
-) -> (List<Int>, List<AnySet>) {
-  spec examples = result.0
-  spec accepted = result.1
-  claim examples.size <= capacity and examples.all_distinct(element => element)
-  claim every element in examples { is_covered(element, accepted) }
-  claim if state_true_sizes(accepted) and union_of(accepted).size <= capacity {
-    examples.size == min(count, union_of(accepted).size)
-  }
-
-  (union, kept) = add_all(sets, capacity, seed)
-  (union.examples(count), kept)
-}
-
-pub data Outcome { accepted: List<AnySet>, estimate: Estimate, halvings: Size }
-
-// If the accepted sets state their true sizes, a union that fits is counted exactly, at the full
-// rate. And no estimate is called exact unless it's right. The refused ones may say anything.
-pub fn estimate_of(
-  sets: [AnySet],
-  capacity: Capacity,
-  seed: Int,
-  confidence: Confidence,
-) -> Outcome {
-  spec truth = union_of(result.accepted).size
-  claim if state_true_sizes(result.accepted) {
-    (result.halvings == 0) == (truth <= capacity)
-      and (if truth <= capacity { result.estimate.is_exact })
-      and (if result.estimate.is_exact { result.estimate.size.value() == truth })
-  }
-
-  // However the draws fall, and whatever the sets answer, the range keeps to the stated sizes.
-  claim every set in result.accepted { set.stated_size.value() <= result.estimate.low.value() }
-  claim result.estimate.high.value() <= result.accepted.sum(set => set.stated_size.value())
-  claim if result.halvings > 0 { result.estimate.low.value() > capacity }
-
-  (union, accepted) = add_all(sets, capacity, seed)
-  Outcome { accepted, estimate: union.estimate(confidence), halvings: union.halvings }
-}
-
 // The next three laws can't go on the generic functions. A claim about calls can't follow an
 // unknown set's members, so `stet add` would tell each importer that the package isn't proved.
 
@@ -160,22 +114,6 @@ pub fn add_pattern(edit union: Estimator<Bits>, pattern: Pattern) fails BadSet {
   claim never fails :drew_outsider
 
   union.add(pattern)
-}
-
-// Adds each set in turn, and goes on after one that's refused. It also returns the accepted ones.
-fn add_all(sets: [AnySet], capacity: Capacity, seed: Int) -> (Estimator<Int>, List<AnySet>) {
-  claim result.0.capacity == capacity and follows(result.0, result.1)
-
-  var union = Estimator<Int>.new(capacity, seed), accepted = List<AnySet>()
-  for set in sets {
-    // A refusal keeps this true, since it changes neither the sample nor the accepted sets.
-    invariant union.capacity == capacity and follows(union, accepted)
-
-    add_to(edit union, set, accepted) catch _ { continue }
-    accepted.push(set)
-  }
-
-  (union, accepted)
 }
 
 fn add_to(edit union: Estimator<Int>, set: AnySet, accepted: [AnySet]) {

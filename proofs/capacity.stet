@@ -28,6 +28,14 @@ pub fn answers_after(
       and (if result.estimate.is_exact { is_just(result.estimate, truth) })
   }
 
+  // However the draws fall, and whatever the sets answer, the range keeps to the stated sizes.
+  claim every set in accepted { set.stated_size.value() <= result.estimate.low.value() }
+  claim result.estimate.high.value() <= accepted.sum(set => set.stated_size.value())
+  claim if result.halvings > 0 { result.estimate.low.value() > result.history.capacity }
+
+  // So all of that holds for the first capacity, if no call changes it.
+  claim if not calls.any(call => call is :set_capacity(_)) { result.history.capacity == capacity }
+
   (union, history) = make_calls(calls, capacity, seed, "")
   Answers {
     history,
