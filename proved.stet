@@ -116,25 +116,6 @@ pub fn add_pattern(edit union: Estimator<Bits>, pattern: Pattern) fails BadSet {
   union.add(pattern)
 }
 
-fn add_to(edit union: Estimator<Int>, set: AnySet, accepted: [AnySet]) {
-  proved require follows(union, accepted)
-  claim union.capacity == old union.capacity
-  claim if succeeds { follows(union, accepted + [set]) } else { follows(union, accepted) }
-  claim if fails { union.halvings == old union.halvings }
-  claim if succeeds and state_true_sizes(accepted + [set]) {
-    (union.halvings == 0)
-      == (old union.halvings == 0 and union_of(accepted + [set]).size <= union.capacity)
-  }
-
-  spec before = union_of(accepted)
-  proof if state_true_sizes(accepted) and states_true_size(set) {
-    count_outside(union, before, set)
-  }
-
-  prove union_of(accepted + [set]) == with_set(before, set)
-  union.add(set)
-}
-
 // The held elements that the set misses are among those of the union that it misses, and at the
 // full rate they're all of them.
 proof fn count_outside(union: Estimator<Int>, before: [Int], set: AnySet) {

@@ -100,7 +100,7 @@ inline fn capacity_refusal(edit union: Estimator<Int>, capacity: Capacity) -> Ca
   none
 }
 
-fn set_capacity_after(edit union: Estimator<Int>, capacity: Capacity, accepted: [AnySet]) {
+fn set_capacity_step(edit union: Estimator<Int>, capacity: Capacity, accepted: [AnySet]) {
   proved require follows(union, accepted)
   claim follows(union, accepted) and identical(union.targets, old union.targets)
   claim union.capacity == if succeeds { capacity } else { old union.capacity }

@@ -106,7 +106,7 @@ pub fn add_to_both(
   proved require one.has_same_union(other)
   claim result.0 == result.1 and one.has_same_union(other)
 
-  (refusal(edit one, set), refusal(edit other, set))
+  (add_refusal(edit one, set), add_refusal(edit other, set))
 }
 
 pub proof fn answers_ignore_targets(
@@ -120,7 +120,7 @@ pub proof fn answers_ignore_targets(
   claim one.examples(count) == other.examples(count)
 }
 
-inline fn refusal(edit union: Estimator<Int>, set: AnySet) -> BadSet? {
+inline fn add_refusal(edit union: Estimator<Int>, set: AnySet) -> BadSet? {
   union.add(set) catch problem { return problem }
   none
 }
@@ -143,11 +143,11 @@ fn make_calls(
 
     match call {
       :add(set) => {
-        add_watched(edit union, set, accepted, name, watch) catch _ { continue }
+        add_step(edit union, set, accepted, name, watch) catch _ { continue }
         accepted.push(set)
       }
       :watch(other, set, room) => {
-        watch_after(edit union, other, set, room, accepted) catch _ { continue }
+        watch_step(edit union, other, set, room, accepted) catch _ { continue }
         if other == name {
           watch = Watch { set, capacity: room, earlier: accepted.size }
         }
@@ -157,7 +157,7 @@ fn make_calls(
         if other == name { watch = none }
       }
       :set_capacity(room) => {
-        set_capacity_after(edit union, room, accepted) catch _ { continue }
+        set_capacity_step(edit union, room, accepted) catch _ { continue }
         current = room
       }
     }
@@ -166,7 +166,7 @@ fn make_calls(
   (union, History { accepted, watch, capacity: current })
 }
 
-fn add_watched(
+fn add_step(
   edit union: Estimator<Int>,
   set: AnySet,
   accepted: [AnySet],
@@ -177,12 +177,25 @@ fn add_watched(
   claim union.capacity == old union.capacity
   claim if succeeds { follows(union, accepted + [set]) } else { follows(union, accepted) }
   claim if succeeds { tracks(union.targets.get(name), watch, accepted + [set]) }
-  claim if fails { identical(union.targets, old union.targets) }
+  claim if fails {
+    identical(union.targets, old union.targets) and union.halvings == old union.halvings
+  }
 
-  add_to(edit union, set, accepted)
+  claim if succeeds and state_true_sizes(accepted + [set]) {
+    (union.halvings == 0)
+      == (old union.halvings == 0 and union_of(accepted + [set]).size <= union.capacity)
+  }
+
+  spec before = union_of(accepted)
+  proof if state_true_sizes(accepted) and states_true_size(set) {
+    count_outside(union, before, set)
+  }
+
+  prove union_of(accepted + [set]) == with_set(before, set)
+  union.add(set)
 }
 
-fn watch_after(
+fn watch_step(
   edit union: Estimator<Int>,
   name: Text,
   set: AnySet,
