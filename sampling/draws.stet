@@ -138,7 +138,8 @@ fn draw_distinct<S: ImplicitSet>(set: S, size: Nat, count: Size, edit rng: Rng) 
   drawn
 }
 
-// Returns an element that hasn't been drawn yet. proved.stet says when it may refuse the set.
+// Returns an element that hasn't been drawn yet. proofs/refusals.stet says when it may refuse
+// the set.
 pub fn draw_another<S: ImplicitSet>(
   set: S,
   size: Nat,

@@ -1,9 +1,11 @@
-// The laws about the union, for any mix of calls with any sets, while its capacity changes.
+// The laws about the union: what its answers are after any mix of calls with any sets, and how one
+// set is sampled.
 
 part of proved
 
 pub data Answers { history: History, examples: List<Int>, estimate: Estimate, halvings: Size }
 
+// The main laws, about what a user is told of the union after any calls.
 pub fn answers_after(
   calls: [Call],
   capacity: Capacity,
@@ -68,42 +70,25 @@ pub fn ranges_after(
   )
 }
 
-// Returns a target's covered and missed examples from before a change of capacity, and from after.
-pub fn examples_around_change(
-  edit union: Estimator<Int>,
-  capacity: Capacity,
-  name: Text,
-  count: Size,
-) -> ((List<Int>, List<Int>), (List<Int>, List<Int>)) {
-  claim fails == not (old union.targets).has(name)
-  claim if succeeds { result.0 == result.1 }
+// The set is sampled once, at the current rate, and that takes the place of the held elements that
+// it covers. The rate then drops just as far as it must for all of those to fit, and no others go.
+pub fn sample_any_set(edit union: Estimator<Int>, set: AnySet) fails BadSet {
+  spec outside = (old union.held).filter(each => not set.members.has(each.element))
+  claim deepest.calls.size == 1
+  claim before deepest(size, halvings, limit, _) {
+    size == set.stated_size and halvings == old union.halvings and limit == old union.capacity + 1
+  }
 
-  before = (union.covered_examples(name, count), union.missed_examples(name, count))
-  union.set_capacity(capacity) catch _ {}
-  (before, (union.covered_examples(name, count), union.missed_examples(name, count)))
-}
+  claim if succeeds {
+    any draws.draw_fresh<Int, AnySet> returned fresh {
+      offered = outside + fresh
+      (any deepest returned depths { depths == fresh.map(each => each.depth) })
+        and union.held == offered.filter(each => each.depth >= union.halvings)
+        and if union.halvings > old union.halvings {
+          offered.count(each => each.depth >= union.halvings - 1) > union.capacity
+        }
+    }
+  }
 
-// Targets make no difference to a change of capacity or its refusal, any more than to an add.
-pub fn set_both_capacities(
-  edit one: Estimator<Int>,
-  edit other: Estimator<Int>,
-  capacity: Capacity,
-) -> (CapacityTooHigh?, CapacityTooHigh?) {
-  proved require one.has_same_union(other)
-  claim result.0 == result.1 and one.has_same_union(other)
-
-  (capacity_refusal(edit one, capacity), capacity_refusal(edit other, capacity))
-}
-
-inline fn capacity_refusal(edit union: Estimator<Int>, capacity: Capacity) -> CapacityTooHigh? {
-  union.set_capacity(capacity) catch problem { return problem }
-  none
-}
-
-fn set_capacity_step(edit union: Estimator<Int>, capacity: Capacity, accepted: [AnySet]) {
-  proved require follows(union, accepted)
-  claim follows(union, accepted) and identical(union.targets, old union.targets)
-  claim union.capacity == if succeeds { capacity } else { old union.capacity }
-
-  union.set_capacity(capacity)
+  union.add(set)
 }
