@@ -1,7 +1,16 @@
 # overlap
-Estimates how many distinct elements a stream of huge, overlapping sets covers, such as the packets that some filter rules block or the configurations that a test suite tries. It never lists a set, and keeps only a sample of a size that you choose. It can also say how much of a [target](#targets) the sets cover, and name elements that they miss.
+This package estimates how many distinct elements a stream of huge, overlapping sets covers, such as the packets that some filter rules block or the configurations that a test suite tries. It never lists a set, and keeps only a sample of a size that you choose. It can also say how much of a [target](#targets) the sets cover, and name elements that they miss.
 
-Add it to your program with `stet add PATH/TO/overlap me/overlap`.
+## Getting started
+To make a program that uses the package, run these commands.
+
+```sh
+stet new counter tool empty
+cd counter
+stet add PATH/TO/overlap me/overlap
+```
+
+Put this in src/main.stet, and run `stet run src/main.stet`. It counts the points that four rectangles cover, and prints what the comments show.
 
 ```stet
 import me/overlap { Estimator, GridBox, Point }
@@ -19,6 +28,26 @@ fn main() {
 }
 ```
 
+The *capacity* is the most elements that the sample may hold. The first two rectangles fit in it, so their union is counted exactly. The next two don't, so the estimator halves its *sampling rate* until the sample fits again. From then on, it gives an estimate with a range, which holds the true size at least 95% of the time. Here the true size is 3e12.
+
+## What you can rely on
+**Exact answers and examples are proved.**
+- While the union fits the capacity, its size is exact. So is the count for a target that fits its own capacity, and whatever is called exact is right.
+- Every example of the union is in a set that was accepted, and none is given twice. A target's examples are truly covered, or truly missed.
+- The sample never outgrows its capacity, and a call that fails leaves the sample, the estimate and the targets as they were.
+
+The exact counts, and the missed examples of a target that you watch after adding sets, depend on your sets stating their true sizes. The package can't always check that. The proofs about whole streams are for elements that are Ints, and other elements run the same code.
+
+**Everything about chance is only tested.** That includes that an estimate is near the truth, that a range holds it as often as it says, and that examples are chosen evenly.
+
+[The fine print](#the-fine-print) lists all that's proved, all that's only tested, and the limits of each.
+
+## Two traps
+**Don't add the union's own examples as sets, because that ruins its estimate.** They're the very elements that it counts. For instance, with a capacity of 1,000 and the seed 1, add 1 to 1,000,000,000 and 1,000,000,001 to 2,000,000,000, and then add each example as a point. The union still has 2e9 elements, but it reads "about 1.00e9 (1.00e9 to 1.00e9)", and nothing warns you. To find gaps and cover them, use a target, and read about [the same trap there and its remedy](#covering-a-targets-gaps).
+
+**When the sample is empty, only the range is of use.** The estimate is then just the least size that's certain, and there are no examples. The rate never rises, so over a long stream, unlucky overflows leave a tiny sample much smaller than its capacity, or empty. For instance, with a capacity of 10 and the seed 0, add 100 separate ranges of a million numbers, 100 times over. The union has 1e8 elements, but it reads "about 1.00e6 (1.00e6 to 3.56e8)". You can tell by `sample_size()`, and a larger capacity makes it far less likely.
+
+## The union's calls
 | Call | What it does |
 |-|-|
 | `Estimator<Element>.new(capacity, seed)` | Starts an empty union, whose sample holds at most `capacity` elements, which has to be at least 1. The same seed and calls give the same answers. You can use that seed for your own generators too. |
@@ -59,17 +88,15 @@ The size has to be exact, and `draw` has to give each element the same chance. `
 demo/main.stet uses all three kinds. Build it with `stet build demo/main.stet -o tmp/demo`, and run `tmp/demo`.
 
 ## Choosing a capacity
+A larger capacity gives a narrower range, and takes more memory and [more time](#how-long-the-calls-take).
+
 | Capacity | The 95% range is about |
 |-|-|
 | 1,000 | ±11% to ±17% |
 | 10,000 | ±4% to ±5% |
 | 100,000 | ±1.1% to ±1.7% |
 
-The range is cautious, and the real error is usually under a third of that. Its confidence holds for a stream of any length, provided that you don't choose the sets, or when to stop, by looking at the estimator's answers. It's the confidence of one answer, so if you ask after each of thousands of sets, expect some of the ranges to miss. Two estimators with one seed draw alike, so choosing one's sets by the other's answers counts as looking.
-
-The rate never rises, so over a long stream, unlucky overflows leave a tiny sample much smaller than its capacity. With a capacity of 10 it may end up empty, and then there are no examples.
-
-Each `add` tests every held element once, or twice if the set is about as small as the sample or smaller, and draws up to `capacity` + 1 new ones. With a capacity of 10,000, 100,000 boxes or 200-bit patterns take about 2 seconds if each is a small part of the union, and a minute or more if each is most of it. A set that's sampled in full has to be drawn until each of its n elements has come up, which takes about n ln n draws. The time that `examples` takes goes by how many it gives.
+The range is cautious, and the real error is usually under a third of that.
 
 ## Changing the capacity
 Call `union.set_capacity(100_000)` between sets, as often as you like. Later sets are held to the new capacity, and targets keep their own capacities and elements.
@@ -119,11 +146,13 @@ fn main() {
 | `missed_examples(name, count)`, `covered_examples(name, count)` | Return up to `count` different elements, chosen evenly from those held for the target. |
 | `drop_target(name)` | Frees the target's name and memory. |
 
-All but `watch` fail with `UnknownTarget` if no target has the name. A failure changes no later answer, and a target's examples stay the same until the next set is accepted. So does its coverage, unless a lower capacity for the union makes the rate drop for the first time.
+All but `watch` fail with `UnknownTarget` if no target has the name.
 
-**When to watch.** Watch before you add any sets, if you can. You can still do it while `halvings` is 0, since the sample then holds the whole union. The earlier sets count too, but their stated sizes are trusted, so if one was too low, its other elements look missed. Once the rate has dropped it's too late, even if the union's size is still called exact.
+### When to watch
+Watch before you add any sets, if you can. You can still do it while `halvings` is 0, since the sample then holds the whole union. The earlier sets count too, but their stated sizes are trusted, so if one was too low, its other elements look missed. Once the rate has dropped it's too late, even if the union's size is still called exact.
 
-**What capacity to choose.** If you can afford to, make it at least the target's size. The target is then counted exactly, and all of its elements can be listed, however large the union is. Otherwise go by this table, which depends on neither the target's size nor the union's capacity.
+### What capacity to give a target
+If you can afford to, make it at least the target's size. The target is then counted exactly, and all of its elements can be listed, however large the union is. Otherwise go by this table, which depends on neither the target's size nor the union's capacity.
 
 | Capacity | The widest 95% range is about | If no held element is missed, it allows |
 |-|-|-|
@@ -133,16 +162,27 @@ All but `watch` fail with `UnknownTarget` if no target has the name. A failure c
 
 So a large target with no missed examples may still have a small gap. It's only sure to be fully covered if `missed` is exactly 0.
 
+### Covering a target's gaps
+**If you add sets to cover a large target's missed examples, its estimate will be too hopeful,** since those are the very elements that it counts. The examples stay right, and so do all the answers about a target that fits. The remedy is to watch the set under two names, take examples from one, and read the coverage from the other. Each name draws its own elements, so the second stays fair as long as you never choose a set by its answers.
+
+## The fine print
+### When a range's confidence holds
+The confidence holds for a stream of any length, provided that you don't choose the sets, or when to stop, by looking at the estimator's answers. It's the confidence of one answer, so if you ask after each of thousands of sets, expect some of the ranges to miss. Two estimators with one seed draw alike, so choosing one's sets by the other's answers counts as looking.
+
+All of that goes for a target's range too. A second name stays fair even in a separate run with the same seed, whatever else you watch and in whatever order. A name that you drop and watch again draws afresh, but a new run can repeat that name's earlier draws.
+
+### More about a target's answers
 An answer is cut to what's certain. Covered and missed are each at least the number of held elements seen to be so. Covered is at most the sum of the sets' sizes, and at most the union's size until the rate drops, unless what was seen shows that a size is false. An answer is called exact only when those limits meet.
 
-As for the union, the confidence is that of one answer, and assumes that you don't choose the sets by looking at the answers. **If you add sets to cover a large target's missed examples, its estimate will be too hopeful,** since those are the very elements that it counts. The examples stay right, and so do all the answers about a target that fits. The remedy is to watch the set under two names, take examples from one, and read the coverage from the other. Each name draws its own elements, so the second stays fair as long as you never choose a set by its answers. That also holds in a separate run with the same seed, whatever else you watch and in whatever order. A name that you drop and watch again draws afresh, but a new run can repeat that name's earlier draws.
+A call about a target that fails changes no later answer. A target's examples stay the same until the next set is accepted. So does its coverage, unless a lower capacity for the union makes the rate drop for the first time.
+
+### How long the calls take
+Each `add` tests every held element once, or twice if the set is about as small as the sample or smaller, and draws up to `capacity` + 1 new ones. With a capacity of 10,000, 100,000 boxes or 200-bit patterns take about 2 seconds if each is a small part of the union, and a minute or more if each is most of it. A set that's sampled in full has to be drawn until each of its n elements has come up, which takes about n ln n draws. So those 100,000 sets take several minutes if the union fits and each nearly fills the sample. The time that `examples` takes goes by how many it gives.
 
 Watching draws the target's elements as `add` draws a set's, and tests each element of the union's sample once or twice. Each `add` then also tests every target's held elements that are still missed. A target with a capacity of 10,000 adds about 2 seconds to 100,000 boxes. Asking for one example takes the same short time at any capacity. Asking for more passes over the held elements as far as the last one that's given.
 
-## What's proved
-The proofs cover exact answers, examples and the limits that are certain. **That an estimate is near the truth is [only tested](#whats-only-tested).**
-
-These rules hold after any mix of calls, including ones that fail, and the union is that of the sets that were accepted. A rule marked † assumes that the sets and the target state their true sizes, which the package can't always check.
+### What's proved
+The proofs cover exact answers, examples and the limits that are certain. These rules hold after any mix of calls, including ones that fail, and the union is that of the sets that were accepted. A rule marked † assumes that the sets and the target state their true sizes, which the package can't always check.
 
 **The union.**
 - If the union fits the current capacity, its size is exact, the rate hasn't dropped, and `examples` can give all of it. †
@@ -186,10 +226,10 @@ No set can be needed again, since an Estimator has nowhere to keep one.
 
 **Where the proofs stop.**
 - They're about calls that return.
-- The rules about whole streams, how far `add` drops the rate and why a set is refused are proved for all sets of Ints, in proved.stet and proofs/. Other elements run the same code. For them, just the claims about a single call in overlap.stet are proved: those on `add` for boxes, patterns and the demo's discs, and those on `watch` for boxes and patterns.
+- The rules about whole streams, how far `add` drops the rate and why a set is refused are proved for all sets of Ints, in proved.stet and proofs/. Other elements run the same code. For them, just the claims about a single call, in overlap.stet and sampling/, are proved: those on `add` for boxes, patterns and the demo's discs, and those on `watch` for boxes and patterns.
 - Your own program's release proves some of the package's claims again for your sets. Your sets needn't state any bounds for that. The scripts in test/ and slow/ try it with sets that shift, multiply, divide and loop, but can't try every set. If a release does stop at a line of this package, try bounding your set's fields with a `where`.
 
-## What's only tested
+### What's only tested
 Everything about chance is only tested.
 - Each element of the union is held with a chance of 2^-halvings, however many sets cover it. The tests compare the sample with a plain version that tosses a coin for every element.
 - Estimates are centered on the truth, unless the certain limits cut them, and ranges hold it as often as they say. The argument for the union's range is in sampling/estimates.stet, and for a target's in sampling/coverage.stet. That's also tested with sets that are made from the estimator's own seed and its numbered streams.
