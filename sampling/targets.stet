@@ -90,11 +90,13 @@ pub fn Target.examples(self, is_covered: Bool, count: Size) -> List<Element> {
     any probe in @probes { probe.element == element and probe.is_covered == is_covered }
   }
 
+  // A slice from `first` would need the type's claim to be in bounds, and an importer's release
+  // doesn't always find that.
   first = if is_covered { @first_covered } else { @first_missed }
   var elements = List<Element>()
-  for probe in @probes[first..] {
+  for at in first..@probes.size {
     if elements.size == count { break }
-    if probe.is_covered == is_covered { elements.push(probe.element) }
+    if @probes[at].is_covered == is_covered { elements.push(@probes[at].element) }
   }
 
   elements
