@@ -215,7 +215,10 @@ pub fn Estimator.set_capacity(edit self, capacity: Capacity) fails CapacityTooHi
 
   // A union that fits has to be exact, and the elements that were dropped can't be had back.
   if @halvings > 0 and @least_size.to_u64() is some(least) and least <= capacity {
-    fail CapacityTooHigh { highest: Int(least) - 1 }
+    // This is proved, but an importer's release doesn't find that, so it's tested as well.
+    prove least > @capacity
+    highest = Capacity.of(Int(least) - 1) else panic("the union is larger than its capacity")
+    fail CapacityTooHigh { highest }
   }
 
   if @held.size > capacity {

@@ -1,8 +1,9 @@
 #!/bin/sh
 # An importer's release proves some of the package's claims again, with the importer's sets in view.
 # That mustn't depend on how a set does its arithmetic, or on its stating bounds. This gives every
-# call sets that shift, multiply, divide, raise to a power and loop, and proves the program.
-# It takes minutes, so run it by hand, from the package's top, after a change to `add` or `watch`.
+# call sets that shift, multiply, divide, raise to a power and loop, and proves and releases the
+# program. It can take minutes, so run it by hand, from the package's top, after a change to `add`
+# or `watch`.
 set -eu
 . test/new_importer.sh
 
@@ -90,3 +91,4 @@ fn main() {
 END
 
 stet prove --thorough
+stet release

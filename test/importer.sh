@@ -1,6 +1,7 @@
 #!/bin/sh
 # An importer proves the generic code again for its own types, so a claim can pass here and still
-# fail there. This adds the package to a new program, which has a set of its own, and proves that.
+# fail there. This adds the package to a new program, which has a set of its own, and proves and
+# releases that.
 set -eu
 . test/new_importer.sh
 
@@ -36,3 +37,4 @@ fn main() {
 END
 
 stet prove --thorough
+stet release
