@@ -90,13 +90,16 @@ pub fn Target.examples(self, is_covered: Bool, count: Size) -> List<Element> {
     any probe in @probes { probe.element == element and probe.is_covered == is_covered }
   }
 
-  // A slice from `first` would need the type's claim to be in bounds, and an importer's release
-  // doesn't always find that.
   first = if is_covered { @first_covered } else { @first_missed }
+
+  // This is proved, but an importer's release doesn't find that, so it's tested as well.
+  prove first <= @probes.size
+  if first > @probes.size { panic("a search starts among the probes, or at their end") }
+
   var elements = List<Element>()
-  for at in first..@probes.size {
+  for probe in @probes[first..] {
     if elements.size == count { break }
-    if @probes[at].is_covered == is_covered { elements.push(@probes[at].element) }
+    if probe.is_covered == is_covered { elements.push(probe.element) }
   }
 
   elements
